@@ -1,0 +1,16 @@
+// What the controller is wired to. Nothing here reaches down the well.
+
+pub type Hertz = Int where 0 <= it <= 60
+pub type Watts = Int where 0 <= it <= 10_000
+
+// The speeds that the drive can be asked for. None is below the motor's minimum.
+pub table Speed | hertz: Hertz {
+  hz30          | 30
+  hz35          | 35
+  hz40          | 40
+  hz45          | 45
+  hz50          | 50
+}
+
+// What the drive measures at the motor.
+pub data Reading { hertz: Hertz, watts: Watts }

@@ -1,0 +1,88 @@
+// The last word on whether the motor runs. Other code only wishes for a speed, so a mistake in it
+// can't break the rules here.
+import ./hardware { Reading, Speed }
+import ./reason { Reason }
+import ./starts { Starts }
+
+// Below this speed, the motor's thrust bearing loses its film of water.
+pub const min_hertz = 30
+const ramp_seconds = 3
+
+// Water that falls back down the pipe spins the pump backward, and a start then can snap its shaft.
+const backspin_seconds = 120
+
+// One second's inputs. There's no reading if the drive didn't answer.
+pub data Sensed { is_tank_full: Bool, reading: Reading? }
+
+pub type Wish = run(Speed) | stop(Reason)
+pub type Change = unchanged | started | stopped(Reason) | held_by_start_limit
+
+type RampSeconds = Int where 0 <= it <= ramp_seconds
+type StillReadings = Int where 0 <= it <= backspin_seconds + 1
+
+pub type Interlock {
+  pub readonly starts: Starts,
+
+  // What the drive is to be told, where none means to stop.
+  pub readonly speed: Speed? = none,
+
+  // How much longer the motor may take to reach its minimum speed.
+  pub readonly ramp_left: RampSeconds = 0,
+
+  // How many readings in a row have shown the motor switched off and still.
+  pub readonly still_readings: StillReadings = 0,
+}
+
+// The motor may have been running just before a reset, so a new interlock waits out the backspin.
+pub fn Interlock.new(starts: Starts) -> Interlock { Interlock { starts } }
+
+// Decides the motor's speed for the next second. Call it once a second.
+pub fn Interlock.step(edit self, sensed: Sensed, wish: Wish) -> Change {
+  @starts.pass_second()
+  @watch_motor(sensed.reading)
+
+  allowed: Wish = if @danger(sensed) is some(reason) { :stop(reason) } else { wish }
+  match allowed {
+    :stop(reason) => @stop(reason)
+    :run(speed) => @run(speed)
+  }
+}
+
+pub fn Interlock.stop(edit self, reason: Reason) -> Change {
+  if @speed is none { return :unchanged }
+  @speed = none
+  :stopped(reason)
+}
+
+fn Interlock.run(edit self, speed: Speed) -> Change {
+  if @speed is not none {
+    @speed = speed
+    return :unchanged
+  }
+
+  // It takes one more reading than there are seconds to span the wait.
+  if @still_readings <= backspin_seconds { return :unchanged }
+  if @starts.seconds_until_allowed() > 0 { return :held_by_start_limit }
+
+  @starts.count_start()
+  @speed = speed
+  @ramp_left = ramp_seconds
+  @still_readings = 0
+  :started
+}
+
+fn Interlock.watch_motor(edit self, reading: Reading?) {
+  is_still = @speed is none and reading is some(motor) and motor.hertz == 0
+  @still_readings = if is_still { min(@still_readings + 1, backspin_seconds + 1) } else { 0 }
+
+  is_up_to_speed = reading is some(motor) and motor.hertz >= min_hertz
+  @ramp_left = if is_up_to_speed { 0 } else { max(@ramp_left - 1, 0) }
+}
+
+// Returns why the motor mustn't run now, whatever is wished.
+fn Interlock.danger(self, sensed: Sensed) -> Reason? {
+  if sensed.is_tank_full { return :tank_full }
+  motor = sensed.reading else return :no_answer
+  if @speed is not none and motor.hertz < min_hertz and @ramp_left == 0 { return :too_slow }
+  none
+}

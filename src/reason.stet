@@ -1,0 +1,7 @@
+// Why the pump was stopped.
+pub table Reason | description: Str {
+  tank_full      | "the tank is full"
+  too_slow       | "the motor can't hold its speed"
+  no_answer      | "the drive doesn't answer"
+  switched_off   | "the controller was switched off"
+}
