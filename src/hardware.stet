@@ -14,3 +14,17 @@ pub table Speed | hertz: Hertz {
 
 // What the drive measures at the motor.
 pub data Reading { hertz: Hertz, watts: Watts }
+
+// The variable-speed drive. It stops the motor by itself in any second that it gets no command.
+pub port Drive {
+  // Returns none if the drive doesn't answer.
+  read() -> Reading?
+
+  // None means to stop.
+  command(speed: Speed?)
+}
+
+// The float switch in the tank.
+pub port Float {
+  is_tank_full() -> Bool
+}

@@ -1,0 +1,96 @@
+// The simulated drive, pump, well and tank. The controller sees them only through its ports.
+import random
+import ../hardware { Drive, Float, Hertz, Reading, Speed, Watts }
+import ./tank { Tank }
+import ./well { Well, intake_depth }
+
+// This pump at 50 Hz. Like a real one, it differs a little from its data sheet.
+const shutoff_head = 109.0
+const head_lost_per_flow_squared = 0.0174  // in metres, for a flow in litres a minute
+const shutoff_watts = 800.0
+const watts_per_flow = 10.6
+const air_watts = 360.0
+
+const outlet_height = 8.0
+const ramp_hertz_per_second = 20
+
+// The pump starts to gulp air when the water is this close to its intake.
+const vortex_metres = 0.2
+
+pub data Setup {
+  water_table: F64 = 40.0,
+  half_life: Duration = 45m,
+  tank_litres: F64 = 5000.0,
+  daily_demand: F64 = 20_000.0,
+
+  // The power that this motor draws, as a multiple of what its data sheet says.
+  load: F64 = 1.0,
+  seed: Int = 1,
+}
+
+pub type Site {
+  setup: Setup,
+  noise: random.Rng,
+  pub readonly well: Well,
+  pub readonly tank: Tank,
+
+  // Seconds since midnight on the first day.
+  pub readonly now: Int = 0,
+  pub readonly hertz: Hertz = 0,
+  pub readonly litres_delivered: F64 = 0.0,
+  pub readonly seconds_dry: Int = 0,
+  commanded: Speed? = none,
+  watts: Watts = 0,
+}
+
+pub fn Site.new(setup: Setup) -> Site {
+  Site {
+    setup,
+    noise: random.new(setup.seed),
+    well: Well.new(setup.water_table, setup.half_life),
+    tank: Tank.new(setup.tank_litres),
+  }
+}
+
+pub Site is Drive {
+  fn read(self) -> Reading? { Reading { hertz: @hertz, watts: @watts } }
+  fn command(edit self, speed: Speed?) { @commanded = speed }
+}
+
+pub Site is Float {
+  fn is_tank_full(self) -> Bool { @tank.is_float_up }
+}
+
+pub fn Site.pass_second(edit self) {
+  target = @commanded.take()?.hertz else 0
+  @hertz = target.clamp(@hertz - ramp_hertz_per_second, @hertz + ramp_hertz_per_second)
+
+  var litres = 0.0
+  if target == 0 { @watts = 0 } else { litres = @pump() }
+
+  @litres_delivered += litres
+  @well.pass_second(@setup.water_table, litres)
+  @tank.pass_second(@now, litres, @setup.daily_demand)
+  @now += 1
+}
+
+// Runs the pump for a second, and returns the litres that it lifted. By the affinity laws, its head
+// goes with the square of its speed, and its power with the cube.
+fn Site.pump(edit self) -> F64 {
+  ratio = F64(@hertz) / 50.0
+  if @well.depth > intake_depth - vortex_metres * @noise.float() {
+    @seconds_dry += 1
+    @measure(air_watts * ratio.powi(3), jitter: 0.1)
+    return 0.0
+  }
+
+  spare_head = shutoff_head * ratio.powi(2) - (@well.depth + outlet_height)
+  flow = (max(spare_head, 0.0) / head_lost_per_flow_squared).sqrt()
+  @measure(shutoff_watts * ratio.powi(3) + watts_per_flow * flow * ratio.powi(2), jitter: 0.01)
+  flow / 60.0
+}
+
+fn Site.measure(edit self, watts: F64, jitter: F64) {
+  measured = watts * @setup.load * (1.0 + jitter * (2.0 * @noise.float() - 1.0))
+  @watts = measured.round().to_int(0, 10_000) else panic("the motor is within the meter's range")
+}

@@ -1,0 +1,59 @@
+fn Site.run_for(edit self, speed: Speed?, seconds: Int) {
+  for _ in 0..seconds {
+    @commanded = speed
+    @pass_second()
+  }
+}
+
+const no_demand = Setup { daily_demand: 0.0 }
+
+test "at full speed the pump lifts about 60 litres a minute, for about 1,430 W" {
+  var site = Site.new(no_demand)
+  site.run_for(:hz50, 61)
+  expect 58.0 < site.litres_delivered < 60.0
+  expect 1400 < site.watts < 1450
+}
+
+test "at its minimum speed the pump can't lift water to the tank" {
+  var site = Site.new(Setup { water_table: 35.0 })
+  site.run_for(:hz30, 60)
+  expect site.litres_delivered == 0.0
+  expect 171 <= site.watts <= 175
+}
+
+test "the load sags as the water falls, and collapses when the pump draws air" {
+  var site = Site.new(no_demand)
+  site.run_for(:hz50, 1800)
+  expect 51.0 < site.well.depth < 55.0 and 1340 < site.watts < 1390
+  while site.seconds_dry == 0 { site.run_for(:hz50, 1) }
+  expect site.well.depth > 59.7 and site.watts < 400
+}
+
+test "the well makes up half of its drawdown in one half-life" {
+  var site = Site.new(no_demand)
+  site.run_for(:hz50, 1800)
+  drawdown = site.well.depth - 40.0
+  site.run_for(none, 45 * 60)
+  expect (site.well.depth - 40.0 - drawdown / 2.0).abs() < 0.001
+}
+
+test "the drive stops the motor when the commands stop" {
+  var site = Site.new(no_demand)
+  site.run_for(:hz50, 10)
+  for _ in 0..3 { site.pass_second() }
+  expect site.hertz == 0 and site.watts == 0
+}
+
+test "the float rises at the brim, and stays up until a quarter has been drawn" {
+  var site = Site.new(Setup { tank_litres: 1000.0 })
+  while not site.tank.is_float_up { site.run_for(:hz50, 1) }
+  expect 1000.0 <= site.tank.litres < 1001.0
+  while site.tank.is_float_up { site.run_for(none, 1) }
+  expect 749.0 < site.tank.litres <= 750.0
+}
+
+test "what the tank can't supply in a day is counted as short" {
+  var site = Site.new(Setup {})
+  site.run_for(none, 86_400)
+  expect (site.tank.litres_short - 17_500.0).abs() < 0.001
+}
