@@ -1,0 +1,41 @@
+// The command line.
+import cli
+import ./sim/site { Setup }
+
+type RunTime = Duration where it >= 1s, "has to be at least 1s"
+type WaterTable = Int where 35 <= it <= 70
+type HalfLife = Duration where 1m <= it <= 12h, "has to be from 1m to 12h"
+type TankLitres = Int where it >= 500
+type DailyLitres = Int where it >= 0
+type LoadPercent = Int where 85 <= it <= 115
+
+// Runs a simulated well pump, and rests the well before it runs dry.
+pub data Run {
+  time: RunTime = 24h,           // how long to simulate, from midnight
+  water_table: WaterTable = 40,  // the depth of the rested water; the pump is at 60
+  refill: HalfLife = 45m,        // how long the well takes to refill halfway
+  tank: TankLitres = 5000,       // what the tank holds
+  demand: DailyLitres = 20_000,  // what the village draws in a day
+  load: LoadPercent = 100,       // the motor's power, against its data sheet
+  seed: Int = 1,                 // chooses the noise in the drive's readings
+}
+
+pub Run is cli.Cli {
+  time as "--for TIME"
+  water_table as "--water-table METRES"
+  refill as "--refill TIME"
+  tank as "--tank LITRES"
+  demand as "--demand LITRES"
+  load as "--load PERCENT"
+}
+
+pub fn Run.setup(self) -> Setup {
+  Setup {
+    water_table: F64(@water_table),
+    half_life: @refill,
+    tank_litres: F64(@tank),
+    daily_demand: F64(@demand),
+    load: F64(@load) / 100.0,
+    seed: @seed,
+  }
+}

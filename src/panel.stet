@@ -1,0 +1,8 @@
+// What the controller tells the people who look after the pump.
+import ./reason { Reason }
+
+pub type Event = started | stopped(Reason) | held_by_start_limit(seconds: Int)
+
+pub port Panel {
+  show(event: Event)
+}

@@ -1,0 +1,57 @@
+// The words that the command prints.
+import ./panel { Event }
+import ./sim/site { Site }
+import ./starts
+
+pub fn event_line(now: Int, event: Event) -> Text { "{timestamp(now)}  {describe(event)}" }
+
+fn describe(event: Event) -> Text {
+  match event {
+    :started => "started"
+    :stopped(reason) => "stopped: {reason.description}"
+    :held_by_start_limit(seconds) =>
+      "waiting {span(seconds)}: {starts.max_per_hour} starts in the last hour"
+  }
+}
+
+// What really happened at the site, which the controller can't see.
+pub fn site_summary(site: Site) -> List<Text> {
+  [
+    "The simulated site, after {span(site.now)}",
+    "  delivered     {litres(site.litres_delivered)}",
+    "  demand unmet  {litres(site.tank.litres_short)}",
+    "  ran dry for   {span(site.seconds_dry)}",
+  ]
+}
+
+fn litres(amount: F64) -> Text { "{amount.to_fixed(0).with_commas()} L" }
+
+fn timestamp(now: Int) -> Text {
+  clock = [now / 3600 % 24, now / 60 % 60, now % 60].map(part => part.zero_pad(2))
+  "day {now / 86_400 + 1} {clock.join(":")}"
+}
+
+// Shows a length of time in its two largest units, leaving out the second if it's zero.
+fn span(seconds: Int) -> Text {
+  if seconds < 60 { return "{seconds} s" }
+  if seconds < 3600 { return in_two_units(seconds / 60, "min", seconds % 60, "s") }
+  if seconds < 86_400 {
+    return in_two_units(seconds / 3600, "h", seconds / 60 % 60, "min")
+  }
+
+  in_two_units(seconds / 86_400, "d", seconds / 3600 % 24, "h")
+}
+
+fn in_two_units(large: Int, large_unit: Str, small: Int, small_unit: Str) -> Text {
+  if small == 0 { "{large} {large_unit}" } else { "{large} {large_unit} {small} {small_unit}" }
+}
+
+test span {
+  0      => "0 s"
+  60     => "1 min"
+  3599   => "59 min 59 s"
+  5430   => "1 h 30 min"
+  90_000 => "1 d 1 h"
+}
+
+expect timestamp(86_400 + 3723) == "day 2 01:02:03"

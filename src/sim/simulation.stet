@@ -1,0 +1,40 @@
+// Wires the controller to a simulated site, and runs the two a second at a time.
+import ../controller { Controller }
+import ../hardware { Drive, Float }
+import ../panel { Event, Panel }
+import ./site { Setup, Site }
+
+type Inbox { events: List<Event> = [] }
+
+Inbox is Panel {
+  fn show(edit self, event: Event) { @events.push(event) }
+}
+
+pub type Simulation {
+  pub readonly site: Site,
+  pub readonly controller: Controller,
+  inbox: Inbox = Inbox {},
+}
+
+pub fn Simulation.new(setup: Setup) -> Simulation {
+  Simulation { site: Site.new(setup), controller: Controller.boot() }
+}
+
+// Passes each event to `on_event`, with the site as it was at that moment.
+pub fn Simulation.run_until(edit self, end: Int, on_event: fn(Site, Event)) {
+  while @site.now < end {
+    with Drive, Float = edit @site, Panel = edit @inbox { @controller.tick() }
+    @deliver_events(on_event)
+    @site.pass_second()
+  }
+}
+
+pub fn Simulation.switch_off(edit self, on_event: fn(Site, Event)) {
+  with Drive = edit @site, Panel = edit @inbox { @controller.switch_off() }
+  @deliver_events(on_event)
+}
+
+fn Simulation.deliver_events(edit self, on_event: fn(Site, Event)) {
+  for event in @inbox.events { on_event(@site, event) }
+  @inbox.events.clear()
+}
