@@ -2,27 +2,61 @@
 import ./hardware { Drive, Float }
 import ./interlock { Change, Interlock, Sensed }
 import ./panel { Panel }
+import ./record { Memory, Record }
 import ./starts { Starts }
 
-pub type Controller { pub readonly interlock: Interlock, was_held: Bool = false }
+// Time that has passed is lost at a reset unless it was saved. The first checkpoints come quickly,
+// so that frequent resets can't keep a wait from ending, and later ones seldom, to spare the
+// memory.
+const first_checkpoint = 30
+const longest_checkpoint_gap = 15 * 60
+
+pub type Controller {
+  pub readonly interlock: Interlock,
+  last_saved: Record? = none,
+  seconds_awake: Int = 0,
+  next_checkpoint: Int = first_checkpoint,
+  was_held: Bool = false,
+}
 
 pub fn Controller.boot() -> Controller {
-  Controller { interlock: Interlock.new(Starts.never_started()) }
+  record = match Memory.load() {
+    :found(saved) => saved
+    :blank => Record { starts: Starts.never_started() }
+    :damaged => {
+      Panel.show(:record_damaged)
+      Record { starts: Starts.used_up() }
+    }
+  }
+
+  Controller { interlock: Interlock.new(record.starts) }
 }
 
 // Call this once a second.
 pub fn Controller.tick(edit self) {
   sensed = Sensed { is_tank_full: Float.is_tank_full(), reading: Drive.read() }
-  change = @interlock.step(sensed, :run(:hz50))
+  var change = @interlock.step(sensed, :run(:hz50))
+
+  // A start is saved before it happens, so that no reset can make the controller forget it.
+  if change is :started and not @save() {
+    @interlock.cancel_start()
+    change = :unchanged
+    Panel.show(:start_not_saved)
+  }
+
   Drive.command(@interlock.speed)
   @note(change)
+  @checkpoint()
 }
 
 pub fn Controller.switch_off(edit self) {
   change = @interlock.stop(:switched_off)
   Drive.command(none)
   @note(change)
+  @save_changes()
 }
+
+pub fn Controller.record(self) -> Record { Record { starts: @interlock.starts } }
 
 fn Controller.note(edit self, change: Change) {
   match change {
@@ -35,4 +69,23 @@ fn Controller.note(edit self, change: Change) {
   }
 
   @was_held = change is :held_by_start_limit
+}
+
+fn Controller.checkpoint(edit self) {
+  @seconds_awake += 1
+  if @seconds_awake < @next_checkpoint { return }
+  @next_checkpoint += min(@seconds_awake, longest_checkpoint_gap)
+  @save_changes()
+}
+
+// No rule depends on this save, so if it fails, it's just tried again at the next checkpoint.
+fn Controller.save_changes(edit self) {
+  if @last_saved != @record() { _ = @save() }
+}
+
+fn Controller.save(edit self) -> Bool {
+  record = @record()
+  is_saved = Memory.save(record) is :saved
+  @last_saved = if is_saved { record } else { none }
+  is_saved
 }

@@ -54,6 +54,9 @@ pub fn Interlock.stop(edit self, reason: Reason) -> Change {
   :stopped(reason)
 }
 
+// Takes back a start that the drive wasn't told of. It still counts toward the limit.
+pub fn Interlock.cancel_start(edit self) { @speed = none }
+
 fn Interlock.run(edit self, speed: Speed) -> Change {
   if @speed is not none {
     @speed = speed

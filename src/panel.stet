@@ -1,7 +1,12 @@
 // What the controller tells the people who look after the pump.
 import ./reason { Reason }
 
-pub type Event = started | stopped(Reason) | held_by_start_limit(seconds: Int)
+pub type Event =
+  | started
+  | stopped(Reason)
+  | held_by_start_limit(seconds: Int)
+  | start_not_saved
+  | record_damaged
 
 pub port Panel {
   show(event: Event)

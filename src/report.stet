@@ -11,6 +11,8 @@ fn describe(event: Event) -> Text {
     :stopped(reason) => "stopped: {reason.description}"
     :held_by_start_limit(seconds) =>
       "waiting {span(seconds)}: {starts.max_per_hour} starts in the last hour"
+    :start_not_saved => "not started: the record can't be saved, so the start couldn't be counted"
+    :record_damaged => "the saved record is damaged, so a new one begins"
   }
 }
 

@@ -2,8 +2,9 @@
 # Runs the built program, $PROGRAM, in an empty folder.
 set -eu
 
-"$PROGRAM" --for 6h > out
+"$PROGRAM" well --for 6h > out
 grep -q 'stopped: the tank is full' out
+test -s well/record
 
 "$PROGRAM" --help > out
 grep -q usage out

@@ -16,8 +16,11 @@ pub type Simulation {
   inbox: Inbox = Inbox {},
 }
 
+// The caller provides the controller's memory.
 pub fn Simulation.new(setup: Setup) -> Simulation {
-  Simulation { site: Site.new(setup), controller: Controller.boot() }
+  var inbox = Inbox {}
+  controller = with Panel = edit inbox { Controller.boot() }
+  Simulation { site: Site.new(setup), controller, inbox }
 }
 
 // Passes each event to `on_event`, with the site as it was at that moment.

@@ -1,0 +1,45 @@
+// All that the controller remembers across a reset.
+import bytes { Bytes }
+import crc
+import ./starts { Starts }
+
+pub data Record { starts: Starts }
+
+pub Record is Bytes { is_saved = true }
+
+pub type Stored = blank | found(Record) | damaged
+
+// The controller's non-volatile memory. A save that fails leaves either the old record or the new.
+pub port Memory {
+  load() readonly -> Stored
+  save(record: Record) keeps within forever -> saved | failed
+}
+
+// Returns the record's bytes, followed by their checksum.
+pub fn encode(record: Record) -> List<u8> {
+  var encoded = bytes.encode(record)
+  encoded.put_le32(crc.crc32(0, encoded))
+  encoded
+}
+
+pub fn decode(encoded: [u8]) -> Record? {
+  body_size = encoded.size - 4
+  checksum = try encoded.le32(body_size)
+  body = encoded[..body_size]
+  if crc.crc32(0, body) != checksum { return none }
+  bytes.try_decode<Record>(body)
+}
+
+test "a record reads back" (record: Record) { expect decode(encode(record)) == record }
+
+test "a record with a changed byte is refused" (record: Record, position: u16, byte: u8) {
+  var encoded = encode(record)
+  at = Int(position) % encoded.size
+  encoded[at] = if byte == encoded[at] { ~byte } else { byte }
+  expect decode(encoded) is none
+}
+
+test "a record that's cut short is refused" (record: Record) {
+  encoded = encode(record)
+  for size in 0..encoded.size { expect decode(encoded[..size]) is none }
+}
