@@ -74,3 +74,12 @@ test "the pump doesn't start if the start can't be saved" with scenarios {
     expect finished.stdout.contains("delivered     0 L")
   })
 }
+
+test "faults and resets happen when the command line says" with scenarios {
+  with_tool(() => {
+    lines = printed_by("well --for 1h --reset 5m --fault silent-drive@10m+1m")
+    expect lines[1] == "day 1 00:05:00  the controller was reset"
+    expect lines[3] == "day 1 00:10:00  stopped: the drive doesn't answer"
+    expect run_command("well --fault fire@1h").exit_code == 2
+  })
+}

@@ -1,5 +1,6 @@
 // The command line.
 import cli
+import ./sim/fault { Fault, Offset }
 import ./sim/site { Setup }
 
 type RunTime = Duration where it >= 1s, "has to be at least 1s"
@@ -20,6 +21,10 @@ pub data Run {
   demand: DailyLitres = 20_000,  // what the village draws in a day
   load: LoadPercent = 100,       // the motor's power, against its data sheet
   seed: Int = 1,                 // chooses the noise in the drive's readings
+  reset: List<Offset>,           // reset the controller at this time
+
+  // KIND@START or KIND@START+LENGTH, where KIND is weak-supply, silent-drive or power-cut
+  fault: List<Fault>,
 }
 
 pub Run is cli.Cli {
@@ -30,6 +35,8 @@ pub Run is cli.Cli {
   tank as "--tank LITRES"
   demand as "--demand LITRES"
   load as "--load PERCENT"
+  reset as "--reset TIME"
+  fault as "--fault FAULT"
 }
 
 pub fn Run.setup(self) -> Setup {
@@ -40,5 +47,7 @@ pub fn Run.setup(self) -> Setup {
     daily_demand: F64(@demand),
     load: F64(@load) / 100.0,
     seed: @seed,
+    faults: @fault,
+    resets: @reset,
   }
 }

@@ -6,6 +6,7 @@ pub type Event =
   | stopped(Reason)
   | held_by_start_limit(seconds: Int)
   | start_not_saved
+  | reset
   | record_damaged
 
 pub port Panel {

@@ -12,6 +12,7 @@ fn describe(event: Event) -> Text {
     :held_by_start_limit(seconds) =>
       "waiting {span(seconds)}: {starts.max_per_hour} starts in the last hour"
     :start_not_saved => "not started: the record can't be saved, so the start couldn't be counted"
+    :reset => "the controller was reset"
     :record_damaged => "the saved record is damaged, so a new one begins"
   }
 }

@@ -14,6 +14,7 @@ pub type Simulation {
   pub readonly site: Site,
   pub readonly controller: Controller,
   inbox: Inbox = Inbox {},
+  has_power: Bool = true,
 }
 
 // The caller provides the controller's memory.
@@ -26,15 +27,27 @@ pub fn Simulation.new(setup: Setup) -> Simulation {
 // Passes each event to `on_event`, with the site as it was at that moment.
 pub fn Simulation.run_until(edit self, end: Int, on_event: fn(Site, Event)) {
   while @site.now < end {
-    with Drive, Float = edit @site, Panel = edit @inbox { @controller.tick() }
+    had_power = replace(edit @has_power, not @site.has(:power_cut))
+    if @has_power {
+      if not had_power or @site.is_reset_due() { @reset() }
+      with Drive, Float = edit @site, Panel = edit @inbox { @controller.tick() }
+    }
+
     @deliver_events(on_event)
     @site.pass_second()
   }
 }
 
 pub fn Simulation.switch_off(edit self, on_event: fn(Site, Event)) {
+  if not @has_power { return }
   with Drive = edit @site, Panel = edit @inbox { @controller.switch_off() }
   @deliver_events(on_event)
+}
+
+// The controller loses all that it hasn't saved.
+fn Simulation.reset(edit self) {
+  @inbox.events.push(:reset)
+  @controller = with Panel = edit @inbox { Controller.boot() }
 }
 
 fn Simulation.deliver_events(edit self, on_event: fn(Site, Event)) {

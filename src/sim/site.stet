@@ -1,6 +1,8 @@
 // The simulated drive, pump, well and tank. The controller sees them only through its ports.
 import random
 import ../hardware { Drive, Float, Hertz, Reading, Speed, Watts }
+import ./fault { Fault, Kind, Offset }
+import ./referee { Observed, Referee }
 import ./tank { Tank }
 import ./well { Well, intake_depth }
 
@@ -13,6 +15,7 @@ const air_watts = 360.0
 
 const outlet_height = 8.0
 const ramp_hertz_per_second = 20
+const weak_supply_hertz = 22
 
 // The pump starts to gulp air when the water is this close to its intake.
 const vortex_metres = 0.2
@@ -26,11 +29,14 @@ pub data Setup {
   // The power that this motor draws, as a multiple of what its data sheet says.
   load: F64 = 1.0,
   seed: Int = 1,
+  faults: List<Fault> = [],
+  resets: List<Offset> = [],
 }
 
 pub type Site {
   setup: Setup,
   noise: random.Rng,
+  referee: Referee = Referee.new(),
   pub readonly well: Well,
   pub readonly tank: Tank,
 
@@ -52,9 +58,20 @@ pub fn Site.new(setup: Setup) -> Site {
   }
 }
 
+pub fn Site.has(self, kind: Kind) -> Bool {
+  @setup.faults.any(fault => fault.kind == kind and fault.is_active(@now))
+}
+
+pub fn Site.is_reset_due(self) -> Bool { @setup.resets.any(reset => reset.seconds() == @now) }
+
 pub Site is Drive {
-  fn read(self) -> Reading? { Reading { hertz: @hertz, watts: @watts } }
-  fn command(edit self, speed: Speed?) { @commanded = speed }
+  fn read(self) -> Reading? {
+    if @has(:silent_drive) { none } else { Reading { hertz: @hertz, watts: @watts } }
+  }
+
+  fn command(edit self, speed: Speed?) {
+    if not @has(:silent_drive) { @commanded = speed }
+  }
 }
 
 pub Site is Float {
@@ -62,11 +79,19 @@ pub Site is Float {
 }
 
 pub fn Site.pass_second(edit self) {
-  target = @commanded.take()?.hertz else 0
+  asked = @commanded.take()?.hertz else 0
+  target = if @has(:weak_supply) { min(asked, weak_supply_hertz) } else { asked }
   @hertz = target.clamp(@hertz - ramp_hertz_per_second, @hertz + ramp_hertz_per_second)
 
   var litres = 0.0
   if target == 0 { @watts = 0 } else { litres = @pump() }
+
+  @referee.watch(Observed {
+    now: @now,
+    is_powered: target > 0,
+    hertz: @hertz,
+    was_tank_full: @tank.is_float_up,
+  })
 
   @litres_delivered += litres
   @well.pass_second(@setup.water_table, litres)

@@ -5,7 +5,7 @@ fn Site.run_for(edit self, speed: Speed?, seconds: Int) {
   }
 }
 
-const no_demand = Setup { daily_demand: 0.0 }
+const no_demand = Setup { daily_demand: 0.0, tank_litres: 10_000.0 }
 
 test "at full speed the pump lifts about 60 litres a minute, for about 1,430 W" {
   var site = Site.new(no_demand)
