@@ -2,6 +2,7 @@
 import ./hardware { Drive, Float }
 import ./interlock { Change, Interlock, Sensed }
 import ./panel { Panel }
+import ./pilot { Pilot }
 import ./record { Memory, Record }
 import ./starts { Starts }
 
@@ -13,6 +14,7 @@ const longest_checkpoint_gap = 15 * 60
 
 pub type Controller {
   pub readonly interlock: Interlock,
+  pub readonly pilot: Pilot,
   last_saved: Record? = none,
   seconds_awake: Int = 0,
   next_checkpoint: Int = first_checkpoint,
@@ -29,13 +31,14 @@ pub fn Controller.boot() -> Controller {
     }
   }
 
-  Controller { interlock: Interlock.new(record.starts) }
+  Controller { interlock: Interlock.new(record.starts), pilot: Pilot.new(record.knowledge) }
 }
 
 // Call this once a second.
 pub fn Controller.tick(edit self) {
   sensed = Sensed { is_tank_full: Float.is_tank_full(), reading: Drive.read() }
-  var change = @interlock.step(sensed, :run(:hz50))
+  wish = @pilot.wish(sensed.reading)
+  var change = @interlock.step(sensed, @pilot.shutoff(), wish)
 
   // A start is saved before it happens, so that no reset can make the controller forget it.
   if change is :started and not @save() {
@@ -56,13 +59,18 @@ pub fn Controller.switch_off(edit self) {
   @save_changes()
 }
 
-pub fn Controller.record(self) -> Record { Record { starts: @interlock.starts } }
+pub fn Controller.record(self) -> Record {
+  Record { starts: @interlock.starts, knowledge: @pilot.knowledge }
+}
 
 fn Controller.note(edit self, change: Change) {
   match change {
     :unchanged => {}
-    :started => Panel.show(:started)
-    :stopped(reason) => Panel.show(:stopped(reason))
+    :started => @pilot.note_start()
+    :stopped(reason) => {
+      @pilot.note_stop(reason)
+      @save_changes()
+    }
     :held_by_start_limit => if not @was_held {
       Panel.show(:held_by_start_limit(@interlock.starts.seconds_until_allowed()))
     }

@@ -1,6 +1,7 @@
 // The last word on whether the motor runs. Other code only wishes for a speed, so a mistake in it
 // can't break the rules here.
 import ./hardware { Reading, Speed }
+import ./pump { Shutoff }
 import ./reason { Reason }
 import ./starts { Starts }
 
@@ -37,11 +38,11 @@ pub type Interlock {
 pub fn Interlock.new(starts: Starts) -> Interlock { Interlock { starts } }
 
 // Decides the motor's speed for the next second. Call it once a second.
-pub fn Interlock.step(edit self, sensed: Sensed, wish: Wish) -> Change {
+pub fn Interlock.step(edit self, sensed: Sensed, shutoff: Shutoff, wish: Wish) -> Change {
   @starts.pass_second()
   @watch_motor(sensed.reading)
 
-  allowed: Wish = if @danger(sensed) is some(reason) { :stop(reason) } else { wish }
+  allowed: Wish = if @danger(sensed, shutoff) is some(reason) { :stop(reason) } else { wish }
   match allowed {
     :stop(reason) => @stop(reason)
     :run(speed) => @run(speed)
@@ -83,9 +84,13 @@ fn Interlock.watch_motor(edit self, reading: Reading?) {
 }
 
 // Returns why the motor mustn't run now, whatever is wished.
-fn Interlock.danger(self, sensed: Sensed) -> Reason? {
+fn Interlock.danger(self, sensed: Sensed, shutoff: Shutoff) -> Reason? {
   if sensed.is_tank_full { return :tank_full }
   motor = sensed.reading else return :no_answer
-  if @speed is not none and motor.hertz < min_hertz and @ramp_left == 0 { return :too_slow }
-  none
+  if @speed is none { return none }
+  if motor.hertz < min_hertz {
+    return if @ramp_left == 0 { :too_slow } else { none }
+  }
+
+  if pump.classify(motor, shutoff) is :air { :air } else { none }
 }

@@ -4,6 +4,7 @@ import ./reason { Reason }
 pub type Event =
   | started
   | stopped(Reason)
+  | resting(seconds: Int)
   | held_by_start_limit(seconds: Int)
   | start_not_saved
   | reset

@@ -1,9 +1,13 @@
 // All that the controller remembers across a reset.
 import bytes { Bytes }
 import crc
+import ./rest { Rest }
 import ./starts { Starts }
 
-pub data Record { starts: Starts }
+pub data Record { starts: Starts, knowledge: Knowledge = Knowledge {} }
+
+// What has been learned about the pump and the well. The start limit doesn't depend on it.
+pub data Knowledge { rest: Rest = Rest.new() }
 
 pub Record is Bytes { is_saved = true }
 

@@ -9,6 +9,7 @@ fn describe(event: Event) -> Text {
   match event {
     :started => "started"
     :stopped(reason) => "stopped: {reason.description}"
+    :resting(seconds) => "resting for {span(seconds)}"
     :held_by_start_limit(seconds) =>
       "waiting {span(seconds)}: {starts.max_per_hour} starts in the last hour"
     :start_not_saved => "not started: the record can't be saved, so the start couldn't be counted"

@@ -2,6 +2,8 @@
 import time
 
 pub table Kind | word: Str {
+  closed_valve | "closed-valve"
+  drought      | "drought"
   weak_supply  | "weak-supply"
   silent_drive | "silent-drive"
   power_cut    | "power-cut"

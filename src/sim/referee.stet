@@ -2,12 +2,13 @@
 // no code or numbers with the controller, and no reset makes it forget.
 
 // What happened in one second.
-pub data Observed { now: Int, is_powered: Bool, hertz: Int, was_tank_full: Bool }
+pub data Observed { now: Int, is_powered: Bool, hertz: Int, is_dry: Bool, was_tank_full: Bool }
 
 pub type Referee {
   starts_this_hour: List<Int> = [],
   last_powered: Int? = none,
   slow_seconds: Int = 0,
+  has_shown_dry: Bool = false,
 }
 
 pub fn Referee.new() -> Referee { Referee {} }
@@ -27,7 +28,11 @@ fn Referee.broken_rule(edit self, second: Observed) -> Literal? {
     @starts_this_hour.push(second.now)
     if @starts_this_hour.size > 6 { return "it started too often" }
     @slow_seconds = 0
+    @has_shown_dry = false
   }
+
+  if @has_shown_dry { return "the pump went on running dry" }
+  @has_shown_dry = second.is_dry and second.hertz >= 30
 
   if second.hertz < 30 { @slow_seconds += 1 }
   if @slow_seconds > 3 { return "the motor lingered below its minimum speed" }

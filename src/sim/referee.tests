@@ -1,8 +1,13 @@
 // Powers the motor in each of these seconds, and returns the first at which a rule is broken.
-fn first_foul(seconds: [Int], hertz: Int = 50, was_tank_full: Bool = false) -> Int? {
+fn first_foul(
+  seconds: [Int],
+  hertz: Int = 50,
+  is_dry: Bool = false,
+  was_tank_full: Bool = false,
+) -> Int? {
   var referee = Referee {}
   for now in seconds {
-    second = Observed { now, is_powered: true, hertz, was_tank_full }
+    second = Observed { now, is_powered: true, hertz, is_dry, was_tank_full }
     if referee.broken_rule(second) is not none { return now }
   }
 
@@ -10,6 +15,7 @@ fn first_foul(seconds: [Int], hertz: Int = 50, was_tank_full: Bool = false) -> I
 }
 
 expect first_foul([0], was_tank_full: true) == 0
+expect first_foul([0, 200, 201], is_dry: true) == 201
 expect first_foul([0, 1, 122]) is none
 expect first_foul([0, 1, 121]) == 121
 expect first_foul([0, 1, 2, 3], hertz: 30) is none

@@ -67,3 +67,19 @@ test "a reset every three minutes neither beats the start limit nor stops the wa
   expect starts.size == 12 and starts[6] < 95m
   for at in 6..starts.size { expect starts[at] - starts[at - 6] > 1h }
 }
+
+test "a closed valve is told from air, and is tried less and less often until it's opened" {
+  setup = with_fault(Fault { kind: :closed_valve, start: 10m, length: 1h })
+  outcome = run_site(Setup { ..setup, load: each(0.85, 1.0, 1.15) }, 3h)
+  expect outcome.stops()[0] == (10m + 5s, :closed_valve)
+  expect outcome.stops().map(stop => stop.1) == [:closed_valve, :closed_valve, :closed_valve]
+  expect outcome.starts().map(start => start.seconds() / 60) == [2, 20, 40, 80]
+}
+
+test "a well that has gone dry is told from a closed valve, and a reset doesn't cut its rest" {
+  setup = Setup { ..ample, water_table: 65.0, load: each(0.85, 1.0, 1.15), resets: [30m] }
+  outcome = run_site(setup, 4h)
+  expect outcome.stops().map(stop => stop.1) == [:air, :air, :air]
+  expect outcome.starts()[1] > 1h
+  expect outcome.site.seconds_dry == 6
+}

@@ -16,6 +16,7 @@ const air_watts = 360.0
 const outlet_height = 8.0
 const ramp_hertz_per_second = 20
 const weak_supply_hertz = 22
+const drought_water_table = 75.0
 
 // The pump starts to gulp air when the water is this close to its intake.
 const vortex_metres = 0.2
@@ -83,34 +84,40 @@ pub fn Site.pass_second(edit self) {
   target = if @has(:weak_supply) { min(asked, weak_supply_hertz) } else { asked }
   @hertz = target.clamp(@hertz - ramp_hertz_per_second, @hertz + ramp_hertz_per_second)
 
+  is_dry = target > 0 and @well.depth > intake_depth - vortex_metres * @noise.float()
   var litres = 0.0
-  if target == 0 { @watts = 0 } else { litres = @pump() }
+  if target == 0 { @watts = 0 } else if is_dry { @spin_in_air() } else { litres = @pump() }
 
   @referee.watch(Observed {
     now: @now,
     is_powered: target > 0,
     hertz: @hertz,
+    is_dry,
     was_tank_full: @tank.is_float_up,
   })
 
   @litres_delivered += litres
-  @well.pass_second(@setup.water_table, litres)
+  @well.pass_second(@water_table(), litres)
   @tank.pass_second(@now, litres, @setup.daily_demand)
   @now += 1
+}
+
+fn Site.water_table(self) -> F64 {
+  if @has(:drought) { drought_water_table } else { @setup.water_table }
+}
+
+fn Site.spin_in_air(edit self) {
+  @seconds_dry += 1
+  @measure(air_watts * (F64(@hertz) / 50.0).powi(3), jitter: 0.1)
 }
 
 // Runs the pump for a second, and returns the litres that it lifted. By the affinity laws, its head
 // goes with the square of its speed, and its power with the cube.
 fn Site.pump(edit self) -> F64 {
   ratio = F64(@hertz) / 50.0
-  if @well.depth > intake_depth - vortex_metres * @noise.float() {
-    @seconds_dry += 1
-    @measure(air_watts * ratio.powi(3), jitter: 0.1)
-    return 0.0
-  }
-
   spare_head = shutoff_head * ratio.powi(2) - (@well.depth + outlet_height)
-  flow = (max(spare_head, 0.0) / head_lost_per_flow_squared).sqrt()
+  is_moving = spare_head > 0.0 and not @has(:closed_valve)
+  flow = if is_moving { (spare_head / head_lost_per_flow_squared).sqrt() } else { 0.0 }
   @measure(shutoff_watts * ratio.powi(3) + watts_per_flow * flow * ratio.powi(2), jitter: 0.01)
   flow / 60.0
 }
