@@ -37,6 +37,7 @@ pub fn Controller.boot() -> Controller {
 // Call this once a second.
 pub fn Controller.tick(edit self) {
   sensed = Sensed { is_tank_full: Float.is_tank_full(), reading: Drive.read() }
+  known_curve = @pilot.knowledge.curve
   wish = @pilot.wish(sensed.reading)
   var change = @interlock.step(sensed, @pilot.shutoff(), wish)
 
@@ -49,6 +50,7 @@ pub fn Controller.tick(edit self) {
 
   Drive.command(@interlock.speed)
   @note(change)
+  if @pilot.knowledge.curve != known_curve { @save_changes() }
   @checkpoint()
 }
 

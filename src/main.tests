@@ -15,8 +15,9 @@ test "it fills the tank, and says why it stopped" with scenarios {
   with_tool(() => {
     lines = printed_by("well --for 1h --tank 1000")
     expect lines[0] == "day 1 00:02:00  started"
-    expect lines[1] == "day 1 00:10:39  stopped: the tank is full"
-    expect lines.has("  delivered     501 L")
+    expect lines[1].starts_with("day 1 00:04:00  learned the normal power: 173/359/645/991/1427 W")
+    expect lines[2] == "day 1 00:11:16  stopped: the tank is full (water at 46.3 m)"
+    expect lines.has("  delivered     500 L")
   })
 }
 
@@ -78,8 +79,8 @@ test "the pump doesn't start if the start can't be saved" with scenarios {
 test "faults and resets happen when the command line says" with scenarios {
   with_tool(() => {
     lines = printed_by("well --for 1h --reset 5m --fault silent-drive@10m+1m")
-    expect lines[1] == "day 1 00:05:00  the controller was reset"
-    expect lines[3] == "day 1 00:10:00  stopped: the drive doesn't answer"
+    expect lines[2] == "day 1 00:05:00  the controller was reset"
+    expect lines[4].starts_with("day 1 00:10:00  stopped: the drive doesn't answer")
     expect run_command("well --fault fire@1h").exit_code == 2
   })
 }

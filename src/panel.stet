@@ -1,9 +1,15 @@
 // What the controller tells the people who look after the pump.
+import ./curve { Curve }
+import ./pump { Depth }
 import ./reason { Reason }
+
+// There's no depth if the run ended before it was measured.
+pub data RunSummary { reason: Reason, depth: Depth? }
 
 pub type Event =
   | started
-  | stopped(Reason)
+  | stopped(RunSummary)
+  | surveyed(Curve)
   | resting(seconds: Int)
   | held_by_start_limit(seconds: Int)
   | start_not_saved

@@ -1,5 +1,21 @@
 // What the motor's load says about the pump, going by its data sheet and the affinity laws.
-import ./hardware { Reading }
+import ./hardware { Reading, Speed }
+
+// The data sheet's curves at 50 Hz, for a flow in litres a minute.
+const shutoff_head_metres = 110.0
+const metres_lost_per_flow_squared = 0.0172
+const flow_that_doubles_the_power = 75.0
+
+// Where the installer hung the pump.
+pub const intake_depth: Depth = 6000
+
+// How high above the ground the pipe empties into the tank.
+const outlet_metres = 8.0
+
+pub type Deciwatts = Int where 0 <= it <= 100_000
+
+// In centimetres below the ground. The pump can't lift from deeper than the top of this range.
+pub type Depth = Int where 0 <= it <= 10_200
 
 // The watts that the pump takes at 50 Hz when it's full of water but moving none.
 pub type Shutoff = Int where 600 <= it <= 1000
@@ -16,6 +32,42 @@ pub fn classify(reading: Reading, shutoff: Shutoff) -> Load {
   if 100 * actual < 70 * at_shutoff { return :air }
   if 100 * actual < 125 * at_shutoff { :no_flow } else { :flow }
 }
+
+// Whether this speed lifts water briskly from as deep as the pump's own intake.
+pub fn is_working_speed(speed: Speed) -> Bool { speed.hertz >= 45 }
+
+pub fn is_lifting(speed: Speed, power: Deciwatts, shutoff: Shutoff) -> Bool {
+  classify(Reading { hertz: speed.hertz, watts: power / 10 }, shutoff) is :flow
+}
+
+// Scales a power that was measured with no flow up to 50 Hz. Returns none if it isn't this pump's.
+pub fn shutoff_from(speed: Speed, power: Deciwatts) -> Shutoff? {
+  Shutoff.of(try (F64(power) / 10.0 / speed_ratio(speed.hertz).powi(3)).round().to_int())
+}
+
+// The depth of the water that gives this power. With no flow, it's the deepest that the speed could
+// lift from.
+pub fn depth(speed: Speed, power: Deciwatts, shutoff: Shutoff) -> Depth {
+  flow = litres_a_minute(speed.hertz, F64(power) / 10.0, shutoff)
+  head = shutoff_head_metres * speed_ratio(speed.hertz).powi(2)
+    - metres_lost_per_flow_squared * flow * flow
+
+  // The water can't stand above the ground, whatever the power suggests.
+  (100.0 * (head - outlet_metres)).round().to_int_clamped(0, 10_200)
+}
+
+pub fn reach(speed: Speed) -> Depth { depth(speed, 0, data_sheet_shutoff) }
+
+fn litres_a_minute(hertz: Int, watts: F64, shutoff: Shutoff) -> F64 {
+  ratio = speed_ratio(hertz)
+  excess = watts / (F64(shutoff) * ratio.powi(3)) - 1.0
+  flow_that_doubles_the_power * ratio * max(excess, 0.0)
+}
+
+fn speed_ratio(hertz: Int) -> F64 { F64(hertz) / 50.0 }
+
+expect depth(:hz50, 14_400, 800) == 4008
+expect reach(:hz30) == 3160
 
 test classify {
   Reading { hertz: 50, watts: 559 }, 800  => :air

@@ -1,13 +1,23 @@
 // All that the controller remembers across a reset.
 import bytes { Bytes }
 import crc
+import ./curve { Curve }
 import ./rest { Rest }
 import ./starts { Starts }
 
 pub data Record { starts: Starts, knowledge: Knowledge = Knowledge {} }
 
 // What has been learned about the pump and the well. The start limit doesn't depend on it.
-pub data Knowledge { rest: Rest = Rest.new() }
+pub data Knowledge {
+  curve: Curve? = none,
+  runs_until_survey: RunsUntilSurvey = 0,
+  rest: Rest = Rest.new(),
+}
+
+// The curve is measured again this often, to follow the pump as it wears.
+pub const runs_per_survey = 50
+
+type RunsUntilSurvey = Int where 0 <= it <= runs_per_survey
 
 pub Record is Bytes { is_saved = true }
 

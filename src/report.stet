@@ -1,5 +1,8 @@
 // The words that the command prints.
-import ./panel { Event }
+import ./curve { Curve }
+import ./hardware { Speed }
+import ./panel { Event, RunSummary }
+import ./pump { Depth }
 import ./sim/site { Site }
 import ./starts
 
@@ -8,7 +11,8 @@ pub fn event_line(now: Int, event: Event) -> Text { "{timestamp(now)}  {describe
 fn describe(event: Event) -> Text {
   match event {
     :started => "started"
-    :stopped(reason) => "stopped: {reason.description}"
+    :stopped(run) => describe_stop(run)
+    :surveyed(curve) => "learned the normal power: {normal_power(curve)}"
     :resting(seconds) => "resting for {span(seconds)}"
     :held_by_start_limit(seconds) =>
       "waiting {span(seconds)}: {starts.max_per_hour} starts in the last hour"
@@ -18,15 +22,28 @@ fn describe(event: Event) -> Text {
   }
 }
 
+fn describe_stop(run: RunSummary) -> Text {
+  water = if run.depth is some(depth) { " (water at {metres(depth)})" } else { "" }
+  "stopped: {run.reason.description}{water}"
+}
+
 // What really happened at the site, which the controller can't see.
 pub fn site_summary(site: Site) -> List<Text> {
   [
     "The simulated site, after {span(site.now)}",
     "  delivered     {litres(site.litres_delivered)}",
     "  demand unmet  {litres(site.tank.litres_short)}",
+    "  lowest water  {site.well.deepest.to_fixed(1)} m",
     "  ran dry for   {span(site.seconds_dry)}",
   ]
 }
+
+fn normal_power(curve: Curve) -> Text {
+  watts = curve.normal.map(power => "{(power + 5) / 10}").join("/")
+  "{watts} W at {Speed.all.map(speed => "{speed.hertz}").join("/")} Hz"
+}
+
+fn metres(depth: Depth) -> Text { "{(F64(depth) / 100.0).to_fixed(1)} m" }
 
 fn litres(amount: F64) -> Text { "{amount.to_fixed(0).with_commas()} L" }
 

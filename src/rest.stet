@@ -4,9 +4,6 @@ import ./reason { Reason }
 
 const longest_rest = 6 * 3600
 
-// A run that ends sooner than this got nowhere.
-const shortest_useful_run = 90
-
 type RestSeconds = Int where 1 <= it <= longest_rest
 type Doublings = Int where 0 <= it <= 3
 
@@ -24,14 +21,15 @@ pub Rest is Bytes
 pub fn Rest.new() -> Rest { Rest {} }
 
 table usual_seconds(reason: Reason) -> Int? {
+  :low_water                                => 30 * 60
   :air                                      => 60 * 60
-  :closed_valve                             => 10 * 60
+  :closed_valve or :odd_load                => 10 * 60
   :too_slow                                 => 5 * 60
   :tank_full or :no_answer or :switched_off => none
 }
 
-pub fn Rest.begin(edit self, reason: Reason, run_seconds: Int) {
-  if run_seconds >= shortest_useful_run { @doublings = 0 }
+pub fn Rest.begin(edit self, reason: Reason, was_useful: Bool) {
+  if was_useful { @doublings = 0 }
   usual = usual_seconds(reason) else return
   @pause = Pause { reason, seconds_left: min(usual << @doublings, longest_rest) }
   @doublings = min(@doublings + 1, 3)
@@ -44,8 +42,8 @@ pub fn Rest.pass_second(edit self) {
 
 test "rests double while runs get nowhere, and a useful run starts them over" {
   var rest = Rest.new(), minutes = List<Int>()
-  for run_seconds in [600, 7, 7, 7, 7, 600] {
-    rest.begin(:closed_valve, run_seconds)
+  for was_useful in [true, false, false, false, false, true] {
+    rest.begin(:closed_valve, was_useful)
     minutes.push((rest.pause?.seconds_left else 0) / 60)
   }
 

@@ -1,23 +1,44 @@
-// One run of the pump, from a start to a stop.
+// One run of the pump, from a start to a stop. It turns noisy readings into measurements.
 import ./hardware { Reading, Speed }
-import ./pump { Load }
+import ./pump { Deciwatts, Load }
 import ./reason { Reason }
 
-const closed_valve_readings = 5
+// Long enough to fill an empty pipe, after which the load depends only on the water's depth.
+const priming_seconds = 40
+const readings_per_measurement = 16
 
-pub type Run {
-  pub readonly speed: Speed = :hz50,
-  pub readonly seconds: Int = 0,
-  no_flow_readings: Int = 0,
-}
+// This many bad readings before the next measurement end the run, so it never goes on blind.
+const closed_valve_readings = 5
+const off_speed_readings = 10
+
+pub type Finding = nothing_yet | measured(Deciwatts) | fault(Reason)
+
+// The readings since the last measurement.
+data Window { good: Int = 0, watts: Int = 0, no_flow: Int = 0, off_speed: Int = 0 }
+
+pub type Run { pub speed: Speed = :hz50, pub readonly seconds: Int = 0, window: Window = Window {} }
 
 pub fn Run.new() -> Run { Run {} }
 
-// Takes one second's reading, and returns a reason if it shows that the run should end.
-pub fn Run.observe(edit self, reading: Reading, load: Load) -> Reason? {
+// Takes one second's reading. Only change the speed right after a measurement.
+pub fn Run.observe(edit self, reading: Reading, load: Load) -> Finding {
   @seconds += 1
-  if reading.hertz != @speed.hertz { return none }
+  if reading.hertz != @speed.hertz {
+    @window.off_speed += 1
+    return if @window.off_speed >= off_speed_readings { :fault(:too_slow) } else { :nothing_yet }
+  }
 
-  @no_flow_readings = if load is :no_flow { @no_flow_readings + 1 } else { 0 }
-  if @no_flow_readings >= closed_valve_readings { :closed_valve } else { none }
+  if load is :no_flow and pump.is_working_speed(@speed) {
+    @window.no_flow += 1
+    is_closed = @window.no_flow >= closed_valve_readings
+    return if is_closed { :fault(:closed_valve) } else { :nothing_yet }
+  }
+
+  if load is :air or @seconds <= priming_seconds { return :nothing_yet }
+
+  @window.good += 1
+  @window.watts += reading.watts
+  if @window.good < readings_per_measurement { return :nothing_yet }
+  full = replace(edit @window, Window {})
+  :measured(10 * full.watts / full.good)
 }

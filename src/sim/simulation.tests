@@ -3,7 +3,7 @@ import ../reason { Reason }
 import ../record { Memory, Record, Stored }
 import ./fault { Fault, Offset }
 
-type FakeMemory { stored: Stored = :blank }
+type FakeMemory { stored: Stored }
 
 FakeMemory is Memory {
   fn load(self) -> Stored { @stored }
@@ -18,8 +18,8 @@ FakeMemory is Memory {
 data Entry { time: Duration, depth: F64, event: Event }
 data Outcome { entries: List<Entry>, site: Site, record: Record }
 
-fn run_site(setup: Setup, time: Duration) -> Outcome {
-  with Memory = (FakeMemory {}) {
+fn run_site(setup: Setup, time: Duration, stored: Stored = :blank) -> Outcome {
+  with Memory = (FakeMemory { stored }) {
     var simulation = Simulation.new(setup), entries = List<Entry>()
     simulation.run_until(time.seconds(), (site, event) => {
       entries.push(Entry { time: Duration.from_seconds(site.now), depth: site.well.depth, event })
@@ -34,7 +34,10 @@ fn Outcome.starts(self) -> List<Duration> {
 }
 
 fn Outcome.stops(self) -> List<(Duration, Reason)> {
-  @entries.filter_map(entry => if entry.event is :stopped(why) { (entry.time, why) } else { none })
+  @entries.filter_map(entry => {
+    :stopped(run) = entry.event else return none
+    (entry.time, run.reason)
+  })
 }
 
 // A well that keeps up with the pump, and a tank that takes days to fill.
@@ -82,4 +85,63 @@ test "a well that has gone dry is told from a closed valve, and a reset doesn't 
   expect outcome.stops().map(stop => stop.1) == [:air, :air, :air]
   expect outcome.starts()[1] > 1h
   expect outcome.site.seconds_dry == 6
+}
+
+// The simulated pump is a little weaker than its data sheet, which makes the water seem about a
+// metre deeper than it is. The meter's noise adds up to two metres either way.
+fn is_near(centimetres: Int, true_depth: F64) -> Bool {
+  -1.0 < F64(centimetres) / 100.0 - true_depth < 3.0
+}
+
+fn Outcome.surveys(self) -> Int { @entries.count(entry => entry.event is :surveyed(_)) }
+
+test "the first run learns the motor's power and the water's depth" (seed: Int) {
+  water_table = each(35.0, 45.0, 55.0)
+  load = each(0.85, 1.15)
+  outcome = run_site(Setup { ..ample, water_table, load, seed }, 5m)
+  curve = outcome.record.knowledge.curve else panic("nothing was learned")
+  expect (F64(curve.shutoff) / 800.0 - load).abs() < 0.01
+  expect is_near(curve.depth, outcome.site.well.depth)
+}
+
+test "a survey that a closed valve spoils is thrown away, and done again" {
+  outcome = run_site(with_fault(Fault { kind: :closed_valve, start: 195s, length: 1m }), 20m)
+  expect outcome.stops() == [(4m, :odd_load)]
+  expect outcome.surveys() == 1
+}
+
+test "the survey is repeated every 50 runs" {
+  outcome = run_site(Setup { ..ample, tank_litres: 1000.0 }, 36h)
+  expect 50 < outcome.starts().size <= 100
+  expect outcome.surveys() == 2
+}
+
+// The pump outruns this well, and the tank is too large to fill.
+const thirsty = Setup { tank_litres: 1_000_000.0 }
+
+test "the well is rested before it runs dry, at the depth that the controller reports" (seed: Int) {
+  outcome = run_site(Setup { ..thirsty, load: each(0.85, 1.15), seed }, 3h)
+  expect outcome.stops().size >= 2
+  for entry in outcome.entries {
+    :stopped(run) = entry.event else continue
+    expect run.reason == :low_water
+    expect run.depth is some(depth) and is_near(depth, entry.depth)
+  }
+
+  expect outcome.site.well.deepest < 58.0 and outcome.site.seconds_dry == 0
+}
+
+test "a well that keeps up is never rested" { expect run_site(ample, 6h).stops() == [] }
+
+test "a record from a motor with a different load is soon corrected" {
+  (before, after) = each((0.85, 1.15), (1.15, 0.85), (1.0, 0.93))
+  learned = run_site(Setup { ..thirsty, load: before }, 5m).record
+  outcome = run_site(Setup { ..thirsty, load: after }, 6h, stored: :found(learned))
+  expect outcome.surveys() == 1 and outcome.site.seconds_dry <= 1
+  expect outcome.stops().last()?.1 == :low_water
+  expect outcome.site.litres_delivered > 5000.0
+}
+
+test "a reset just after a survey doesn't lose it" {
+  expect run_site(Setup { ..ample, resets: [4m + 1s] }, 15m).surveys() == 1
 }
