@@ -35,6 +35,11 @@ pub fn Curve.of(normal: [Deciwatts; 5]) -> Curve? {
   Curve { normal, shutoff, depth }
 }
 
+// Whether two surveys found the same motor, to within 2%.
+pub fn Curve.agrees_with(self, other: Curve) -> Bool {
+  50 * (@shutoff - other.shutoff).abs() <= @shutoff
+}
+
 // The water's depth, judged by how far the power has sagged from the normal at this speed. Going by
 // the change cancels most of the difference between this pump and its data sheet.
 pub fn Curve.depth_at(self, speed: Speed, power: Deciwatts) -> Depth {

@@ -22,8 +22,8 @@ test "a survey is rejected if no water moved, or the motor is another size" {
   expect Curve.of(arrays.map(at_40_metres, power => power * 2)) is none
 }
 
-test "no powers at all make a survey panic" (normal: [Deciwatts; 5]) {
-  if Curve.of(normal) is some(curve) { expect curve.normal == normal }
+test "a survey needs a slowest step within a quarter of the data sheet" (normal: [Deciwatts; 5]) {
+  expect Curve.of(normal) is none or 1295 <= normal[0] <= 2161
 }
 
 test "less power means deeper water" {

@@ -2,6 +2,7 @@
 import ./curve { Curve }
 import ./pump { Depth }
 import ./reason { Reason }
+import ./refill { Fit }
 
 // There's no depth if the run ended before it was measured.
 pub data RunSummary { reason: Reason, depth: Depth? }
@@ -10,6 +11,7 @@ pub type Event =
   | started
   | stopped(RunSummary)
   | surveyed(Curve)
+  | fitted(Fit)
   | resting(seconds: Int)
   | held_by_start_limit(seconds: Int)
   | start_not_saved

@@ -6,6 +6,7 @@ import ./panel { Panel, RunSummary }
 import ./pump { Deciwatts, Depth, Shutoff }
 import ./reason { Reason }
 import ./record { Knowledge, runs_per_survey }
+import ./refill { Recovery, Refill }
 import ./run { Run }
 
 // Near the pump, it slows down, which is gentler on the well and makes the depth easier to read.
@@ -18,12 +19,28 @@ pub type Pilot {
   pub readonly knowledge: Knowledge,
   run: Run? = none,
   progress: Progress = Progress {},
+
+  // This isn't saved, since after a reset there's no telling how long the pump has been off.
+  recovering: Recovering? = none,
 }
 
-// What the pilot has found out in the current run.
-data Progress { survey: Survey = Survey.new(), depth: Depth? = none, has_found_water: Bool = false }
+// The depth at the latest stop, and the time that the pump has been off since.
+data Recovering { from: Depth, seconds: Size = 0 }
 
-pub fn Pilot.new(knowledge: Knowledge) -> Pilot { Pilot { knowledge } }
+// What the pilot has found out in the current run.
+data Progress {
+  survey: Survey = Survey.new(),
+  depth: Depth? = none,
+  has_found_water: Bool = false,
+  has_slowed: Bool = false,
+}
+
+// The pump may have been repaired or replaced while the controller was off, so the saved curve is
+// only trusted for one more run. A second would fit the refill to depths that may be wrong.
+pub fn Pilot.new(saved: Knowledge) -> Pilot {
+  runs_until_survey = min(saved.runs_until_survey, 1)
+  Pilot { knowledge: Knowledge { ..saved, runs_until_survey } }
+}
 
 // A curve that's due to be surveyed again isn't used, since a wrong one could misjudge the very run
 // that would mend it.
@@ -33,12 +50,19 @@ fn Pilot.trusted_curve(self) -> Curve? {
 
 pub fn Pilot.shutoff(self) -> Shutoff { @trusted_curve()?.shutoff else pump.data_sheet_shutoff }
 
+// A run begins at the speed at which a low well ends it, so that the depths on either side of a
+// rest have the same error. A survey begins at full speed.
+fn Pilot.starting_speed(self) -> Speed {
+  if @trusted_curve() is none { :hz50 } else { :hz45 }
+}
+
 // Call this once a second.
 pub fn Pilot.wish(edit self, reading: Reading?) -> Wish {
+  if @run is none and edit @recovering is some(since_stop) { since_stop.seconds += 1 }
   @knowledge.rest.pass_second()
   if @knowledge.rest.pause is some(pause) { return :stop(pause.reason) }
 
-  var current = @run else return :run(:hz50)
+  var current = @run else return :run(@starting_speed())
   motor = reading else return :stop(:no_answer)
   wish: Wish = match current.observe(motor, pump.classify(motor, @shutoff())) {
     :nothing_yet => :run(current.speed)
@@ -53,44 +77,55 @@ pub fn Pilot.wish(edit self, reading: Reading?) -> Wish {
 
 fn Pilot.steer(edit self, speed: Speed, power: Deciwatts) -> Wish {
   trusted = @trusted_curve() else return @continue_survey(speed, power)
-  @follow_depth(speed, trusted.depth_at(speed, power))
+  depth = trusted.depth_at(speed, power)
+  if @recovering.take() is some(rested) {
+    recovery = Recovery { from: rested.from, to: depth, seconds: rested.seconds }
+    Panel.show(:fitted(@knowledge.refill.learn(recovery, trusted.depth)))
+  }
+
+  @follow_depth(depth)
 }
 
-fn Pilot.follow_depth(edit self, speed: Speed, depth: Depth) -> Wish {
+fn Pilot.follow_depth(edit self, depth: Depth) -> Wish {
   @progress.depth = depth
-  wish = wish_at_depth(speed, depth)
-  if wish is :run(_) { @progress.has_found_water = true }
-  wish
-}
-
-// A run never speeds up again once it has slowed, so that noise can't make it hunt.
-fn wish_at_depth(speed: Speed, depth: Depth) -> Wish {
   if depth >= rest_depth { return :stop(:low_water) }
-  :run(if speed is :hz45 or depth >= slow_depth { :hz45 } else { :hz50 })
+  @progress.has_found_water = true
+
+  // A run doesn't speed up again after this, so that noise can't make it hunt.
+  if depth >= slow_depth { @progress.has_slowed = true }
+  :run(if @progress.has_slowed { :hz45 } else { :hz50 })
 }
 
 fn Pilot.continue_survey(edit self, speed: Speed, power: Deciwatts) -> Wish {
+  // Depths from before and after a survey aren't comparable.
+  @recovering = none
   match @progress.survey.add(speed, power) {
     :go_to(slower) => :run(slower)
     :rejected => :stop(:odd_load)
     :learned(learned) => {
+      // If the old curve was wrong, so were the depths that the refill was fitted to.
+      if @knowledge.curve is some(previous) and not learned.agrees_with(previous) {
+        @knowledge.refill = Refill.new()
+      }
+
       @knowledge.curve = learned
       @knowledge.runs_until_survey = runs_per_survey
       Panel.show(:surveyed(learned))
-      @follow_depth(speed, learned.depth)
+      @follow_depth(learned.depth)
     }
   }
 }
 
 pub fn Pilot.note_start(edit self) {
-  @run = Run.new()
+  @run = Run.new(@starting_speed())
   @progress = Progress {}
   Panel.show(:started)
 }
 
 pub fn Pilot.note_stop(edit self, reason: Reason) {
   @run = none
-  @knowledge.rest.begin(reason, was_useful: @progress.has_found_water)
+  @recovering = @progress.depth.map(from => Recovering { from })
+  @knowledge.rest.begin(reason, @knowledge.refill, @progress.has_found_water)
   @knowledge.runs_until_survey = if @casts_doubt_on_curve(reason) {
     0
   } else {

@@ -2,6 +2,7 @@
 import bytes { Bytes }
 import crc
 import ./curve { Curve }
+import ./refill { Refill }
 import ./rest { Rest }
 import ./starts { Starts }
 
@@ -11,6 +12,7 @@ pub data Record { starts: Starts, knowledge: Knowledge = Knowledge {} }
 pub data Knowledge {
   curve: Curve? = none,
   runs_until_survey: RunsUntilSurvey = 0,
+  refill: Refill = Refill.new(),
   rest: Rest = Rest.new(),
 }
 

@@ -3,6 +3,7 @@ import ./curve { Curve }
 import ./hardware { Speed }
 import ./panel { Event, RunSummary }
 import ./pump { Depth }
+import ./refill { Fit }
 import ./sim/site { Site }
 import ./starts
 
@@ -13,6 +14,7 @@ fn describe(event: Event) -> Text {
     :started => "started"
     :stopped(run) => describe_stop(run)
     :surveyed(curve) => "learned the normal power: {normal_power(curve)}"
+    :fitted(fit) => "the well refills {refill_rate(fit)}"
     :resting(seconds) => "resting for {span(seconds)}"
     :held_by_start_limit(seconds) =>
       "waiting {span(seconds)}: {starts.max_per_hour} starts in the last hour"
@@ -41,6 +43,10 @@ pub fn site_summary(site: Site) -> List<Text> {
 fn normal_power(curve: Curve) -> Text {
   watts = curve.normal.map(power => "{(power + 5) / 10}").join("/")
   "{watts} W at {Speed.all.map(speed => "{speed.hertz}").join("/")} Hz"
+}
+
+fn refill_rate(fit: Fit) -> Text {
+  "halfway to {metres(fit.water_table)} in {span((fit.half_life + 30) / 60 * 60)}"
 }
 
 fn metres(depth: Depth) -> Text { "{(F64(depth) / 100.0).to_fixed(1)} m" }

@@ -1,7 +1,9 @@
 // How long the pump is left off after it stops.
 import bytes { Bytes }
 import ./reason { Reason }
+import ./refill { Refill }
 
+const shortest_refill = 10 * 60
 const longest_rest = 6 * 3600
 
 type RestSeconds = Int where 1 <= it <= longest_rest
@@ -20,17 +22,26 @@ pub Rest is Bytes
 
 pub fn Rest.new() -> Rest { Rest {} }
 
-table usual_seconds(reason: Reason) -> Int? {
-  :low_water                                => 30 * 60
-  :air                                      => 60 * 60
-  :closed_valve or :odd_load                => 10 * 60
-  :too_slow                                 => 5 * 60
-  :tank_full or :no_answer or :switched_off => none
+// The well refills fastest at first, so waiting for more than half would cost the village water.
+// But the fit needs a long rest now and then, if a full tank hasn't given it one.
+fn refill_seconds(refill: Refill) -> Int {
+  is_long_rest_due = refill.has_only_rests_under(min(2 * refill.half_life(), longest_rest))
+  max(refill.half_life() * if is_long_rest_due { 3 } else { 1 }, shortest_refill)
 }
 
-pub fn Rest.begin(edit self, reason: Reason, was_useful: Bool) {
+fn usual_seconds(reason: Reason, refill: Refill) -> Int? {
+  match reason {
+    :low_water => refill_seconds(refill)
+    :air => 2 * refill_seconds(refill)
+    :closed_valve | :odd_load => 10 * 60
+    :too_slow => 5 * 60
+    :tank_full | :no_answer | :switched_off => none
+  }
+}
+
+pub fn Rest.begin(edit self, reason: Reason, refill: Refill, was_useful: Bool) {
   if was_useful { @doublings = 0 }
-  usual = usual_seconds(reason) else return
+  usual = usual_seconds(reason, refill) else return
   @pause = Pause { reason, seconds_left: min(usual << @doublings, longest_rest) }
   @doublings = min(@doublings + 1, 3)
 }
@@ -38,14 +49,4 @@ pub fn Rest.begin(edit self, reason: Reason, was_useful: Bool) {
 pub fn Rest.pass_second(edit self) {
   pause = @pause else return
   @pause = RestSeconds.of(pause.seconds_left - 1).map(left => Pause { ..pause, seconds_left: left })
-}
-
-test "rests double while runs get nowhere, and a useful run starts them over" {
-  var rest = Rest.new(), minutes = List<Int>()
-  for was_useful in [true, false, false, false, false, true] {
-    rest.begin(:closed_valve, was_useful)
-    minutes.push((rest.pause?.seconds_left else 0) / 60)
-  }
-
-  expect minutes == [10, 20, 40, 80, 80, 10]
 }

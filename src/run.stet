@@ -16,9 +16,9 @@ pub type Finding = nothing_yet | measured(Deciwatts) | fault(Reason)
 // The readings since the last measurement.
 data Window { good: Int = 0, watts: Int = 0, no_flow: Int = 0, off_speed: Int = 0 }
 
-pub type Run { pub speed: Speed = :hz50, pub readonly seconds: Int = 0, window: Window = Window {} }
+pub type Run { pub speed: Speed, pub readonly seconds: Int = 0, window: Window = Window {} }
 
-pub fn Run.new() -> Run { Run {} }
+pub fn Run.new(speed: Speed) -> Run { Run { speed } }
 
 // Takes one second's reading. Only change the speed right after a measurement.
 pub fn Run.observe(edit self, reading: Reading, load: Load) -> Finding {

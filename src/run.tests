@@ -9,27 +9,27 @@ fn Run.next_finding(edit self, reading: Reading, load: Load) -> Finding {
 const normal = Reading { hertz: 50, watts: 1400 }
 
 test "the first measurement waits for the pipe to fill, and then they come every 16 seconds" {
-  var run = Run.new()
+  var run = Run.new(:hz50)
   expect run.next_finding(normal, :flow) == :measured(14_000) and run.seconds == 56
   expect run.next_finding(normal, :flow) == :measured(14_000) and run.seconds == 72
 }
 
 test "a moment with no flow doesn't spoil a measurement" {
-  var run = Run.new()
+  var run = Run.new(:hz50)
   _ = run.next_finding(normal, :flow)
   for _ in 0..4 { _ = run.observe(Reading { hertz: 50, watts: 800 }, :no_flow) }
   expect run.next_finding(normal, :flow) == :measured(14_000)
 }
 
 test "no flow means a closed valve only at a speed that could lift the water" {
-  var run = Run.new()
+  var run = Run.new(:hz50)
   expect run.next_finding(Reading { hertz: 50, watts: 800 }, :no_flow) == :fault(:closed_valve)
-  run = Run { speed: :hz40 }
+  run = Run.new(:hz40)
   expect run.next_finding(Reading { hertz: 40, watts: 410 }, :no_flow) == :measured(4100)
 }
 
 test "a drive that stays short of the speed it was given ends the run" {
-  var run = Run.new()
+  var run = Run.new(:hz50)
   expect run.next_finding(Reading { hertz: 42, watts: 800 }, :flow) == :fault(:too_slow)
   expect run.seconds == 10
 }

@@ -145,3 +145,22 @@ test "a record from a motor with a different load is soon corrected" {
 test "a reset just after a survey doesn't lose it" {
   expect run_site(Setup { ..ample, resets: [4m + 1s] }, 15m).surveys() == 1
 }
+
+fn Outcome.has_fitted(self, half_life: Duration, water_table: F64) -> Bool {
+  fit = @record.knowledge.refill.fit else return false
+  0.75 < F64(fit.half_life) / half_life.float_seconds() < 1.25
+    and is_near(fit.water_table, water_table)
+}
+
+test "two days are enough to fit how quickly the well refills" {
+  half_life = each(30m, 90m, 4h)
+  outcome = run_site(Setup { half_life }, 48h)
+  expect outcome.has_fitted(half_life, 40.0)
+  expect outcome.site.seconds_dry == 0
+}
+
+test "a dry season is seen as a lower water table, and not as a slower well" {
+  outcome = run_site(Setup { ..thirsty, faults: [Fault { kind: :dry_season, start: 12h }] }, 72h)
+  expect outcome.has_fitted(45m, 48.0)
+  expect outcome.site.seconds_dry == 0
+}

@@ -16,6 +16,7 @@ const air_watts = 360.0
 const outlet_height = 8.0
 const ramp_hertz_per_second = 20
 const weak_supply_hertz = 22
+const dry_season_metres = 8.0
 const drought_water_table = 75.0
 
 // The pump starts to gulp air when the water is this close to its intake.
@@ -103,7 +104,8 @@ pub fn Site.pass_second(edit self) {
 }
 
 fn Site.water_table(self) -> F64 {
-  if @has(:drought) { drought_water_table } else { @setup.water_table }
+  if @has(:drought) { return drought_water_table }
+  @setup.water_table + if @has(:dry_season) { dry_season_metres } else { 0.0 }
 }
 
 fn Site.spin_in_air(edit self) {

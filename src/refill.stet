@@ -1,0 +1,102 @@
+// Fits how quickly the well refills, from how far the water rose during recent rests.
+//
+// The model is that the water closes half of its distance from the water table in each half-life.
+// The water table is fitted too, or a dry season would look like a well that refills ever more
+// slowly.
+import bytes { Bytes }
+import ./pump { Depth }
+
+const kept_recoveries = 8
+
+// The half-lives that are tried run from a minute to 17 hours, in steps of 4%.
+const steps_per_doubling = 16
+const doublings = 10
+
+// How firmly a fit holds to the one before. They only matter when the recoveries can't decide, as
+// when every rest was long enough to refill the well. The unit is a squared metre of misfit.
+const cost_per_squared_metre_moved = 0.1
+const cost_per_squared_doubling = 0.1
+
+pub type HalfLife = Int where 60 <= it <= 60 << doublings
+pub data Recovery { from: Depth, to: Depth, seconds: Size }
+pub data Fit { half_life: HalfLife, water_table: Depth }
+
+// What's assumed until there has been a rest to learn from.
+const assumed_half_life: HalfLife = 30 * 60
+
+pub type Refill {
+  pub readonly fit: Fit? = none,
+
+  // The newest is first.
+  recent: [Recovery?; kept_recoveries] = [none; kept_recoveries],
+}
+
+pub Refill is Bytes
+
+pub fn Refill.new() -> Refill { Refill {} }
+
+pub fn Refill.half_life(self) -> HalfLife { @fit?.half_life else assumed_half_life }
+
+// Whether the recoveries that the next fit will keep are all shorter than this. Rests of one length
+// can't tell a slow well from a low water table, and a fit to those alone drifts.
+pub fn Refill.has_only_rests_under(self, seconds: Int) -> Bool {
+  @recent[..kept_recoveries - 1].all(slot => slot is some(recovery) and recovery.seconds < seconds)
+}
+
+// The first fit starts from `surveyed_depth` as its guess at the water table.
+pub fn Refill.learn(edit self, recovery: Recovery, surveyed_depth: Depth) -> Fit {
+  for at in reverse 1..kept_recoveries { @recent[at] = @recent[at - 1] }
+  @recent[0] = recovery
+
+  previous = @fit else Fit { half_life: assumed_half_life, water_table: surveyed_depth }
+  var best = previous, least_cost = F64.infinity()
+  for step in 0..=doublings * steps_per_doubling {
+    half_life = 60.0 * F64(2).pow(F64(step) / F64(steps_per_doubling))
+    water_table = @best_water_table(half_life, previous)
+    cost = @misfit(half_life, water_table) + cost_of_change(previous, half_life, water_table)
+    if cost < least_cost {
+      least_cost = cost
+      best = Fit {
+        half_life: half_life.round().to_int_clamped(60, 60 << doublings),
+        water_table: (100.0 * water_table).round().to_int_clamped(0, 10_200),
+      }
+    }
+  }
+
+  @fit = best
+  best
+}
+
+// For a given half-life the model is linear in the water table, so least squares gives it directly.
+fn Refill.best_water_table(self, half_life: F64, previous: Fit) -> F64 {
+  var weight = cost_per_squared_metre_moved, sum = weight * metres(previous.water_table)
+  for slot in @recent {
+    recovery = slot else break
+    left = recovery.share_left(half_life)
+    sum += (1.0 - left) * (metres(recovery.to) - left * metres(recovery.from))
+    weight += (1.0 - left).powi(2)
+  }
+
+  sum / weight
+}
+
+fn Refill.misfit(self, half_life: F64, water_table: F64) -> F64 {
+  var sum = 0.0
+  for slot in @recent {
+    recovery = slot else break
+    drawdown = (metres(recovery.from) - water_table) * recovery.share_left(half_life)
+    sum += (water_table + drawdown - metres(recovery.to)).powi(2)
+  }
+
+  sum
+}
+
+fn cost_of_change(previous: Fit, half_life: F64, water_table: F64) -> F64 {
+  cost_per_squared_metre_moved * (water_table - metres(previous.water_table)).powi(2)
+    + cost_per_squared_doubling * (half_life / F64(previous.half_life)).log2().powi(2)
+}
+
+// The share of the drawdown that's left after this rest.
+fn Recovery.share_left(self, half_life: F64) -> F64 { F64(0.5).pow(F64(@seconds) / half_life) }
+
+fn metres(depth: Depth) -> F64 { F64(depth) / 100.0 }

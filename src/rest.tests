@@ -1,0 +1,37 @@
+import ./refill { Recovery }
+
+fn minutes_of_rest(edit rest: Rest, reason: Reason, refill: Refill, was_useful: Bool) -> Int {
+  rest.begin(reason, refill, was_useful)
+  (rest.pause?.seconds_left else 0) / 60
+}
+
+// A well that has been seen to refill halfway in this time, `count` times over.
+fn refilled_in(seconds: Int, count: Int) -> Refill {
+  var refill = Refill.new()
+  for _ in 0..count {
+    _ = refill.learn(Recovery { from: 5600, to: 4800, seconds }, 4000)
+  }
+
+  refill
+}
+
+test "rests double while runs get nowhere, and a useful run starts them over" {
+  var rest = Rest.new(), minutes = List<Int>()
+  for was_useful in [true, false, false, false, false, true] {
+    minutes.push(minutes_of_rest(edit rest, :closed_valve, Refill.new(), was_useful))
+  }
+
+  expect minutes == [10, 20, 40, 80, 80, 10]
+}
+
+test "a low well rests for one half-life, from ten minutes to six hours" {
+  (half_life, minutes) = each((60, 10), (1920, 32), (50_000, 360))
+  var rest = Rest.new()
+  expect minutes_of_rest(edit rest, :low_water, refilled_in(half_life, 1), true) == minutes
+}
+
+test "after seven short rests comes one that's three times as long" {
+  (count, minutes) = each((6, 32), (7, 96))
+  var rest = Rest.new()
+  expect minutes_of_rest(edit rest, :low_water, refilled_in(1920, count), true) == minutes
+}
