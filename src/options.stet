@@ -23,7 +23,7 @@ pub data Run {
   seed: Int = 1,                 // chooses the noise in the drive's readings
   reset: List<Offset>,           // reset the controller at this time
 
-  // KIND@START or KIND@START+LENGTH, where KIND is closed-valve, dry-season, drought,
+  // KIND@START or KIND@START+LENGTH, where KIND is closed-valve, leak, dry-season, drought,
   // weak-supply, silent-drive or power-cut
   fault: List<Fault>,
 }

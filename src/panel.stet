@@ -12,6 +12,8 @@ pub type Event =
   | stopped(RunSummary)
   | surveyed(Curve)
   | fitted(Fit)
+  | check_valve_leaks
+  | check_valve_holds
   | resting(seconds: Int)
   | held_by_start_limit(seconds: Int)
   | start_not_saved

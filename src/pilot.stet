@@ -15,22 +15,24 @@ const slow_depth = pump.intake_depth - 1200
 // This leaves room for the error in a depth, and for what's drawn before a run's first measurement.
 const rest_depth = pump.intake_depth - 400
 
+// After a shorter stop, a full pipe doesn't show that the check valve is sound.
+const seconds_for_leak_to_show = 10 * 60
+
 pub type Pilot {
   pub readonly knowledge: Knowledge,
   run: Run? = none,
   progress: Progress = Progress {},
 
-  // This isn't saved, since after a reset there's no telling how long the pump has been off.
-  recovering: Recovering? = none,
+  // These aren't saved, since after a reset there's no telling how long the pump has been off.
+  depth_at_stop: Depth? = none,
+  seconds_off: Size = 0,
 }
-
-// The depth at the latest stop, and the time that the pump has been off since.
-data Recovering { from: Depth, seconds: Size = 0 }
 
 // What the pilot has found out in the current run.
 data Progress {
   survey: Survey = Survey.new(),
   depth: Depth? = none,
+  has_measured: Bool = false,
   has_found_water: Bool = false,
   has_slowed: Bool = false,
 }
@@ -58,7 +60,7 @@ fn Pilot.starting_speed(self) -> Speed {
 
 // Call this once a second.
 pub fn Pilot.wish(edit self, reading: Reading?) -> Wish {
-  if @run is none and edit @recovering is some(since_stop) { since_stop.seconds += 1 }
+  if @run is none { @seconds_off += 1 }
   @knowledge.rest.pass_second()
   if @knowledge.rest.pause is some(pause) { return :stop(pause.reason) }
 
@@ -67,7 +69,11 @@ pub fn Pilot.wish(edit self, reading: Reading?) -> Wish {
   wish: Wish = match current.observe(motor, pump.classify(motor, @shutoff())) {
     :nothing_yet => :run(current.speed)
     :fault(reason) => :stop(reason)
-    :measured(power) => @steer(current.speed, power)
+    :measured(power) => {
+      if not @progress.has_measured { @judge_check_valve(current.began_with_surge(power)) }
+      @progress.has_measured = true
+      @steer(current.speed, power)
+    }
   }
 
   if wish is :run(speed) { current.speed = speed }
@@ -75,11 +81,19 @@ pub fn Pilot.wish(edit self, reading: Reading?) -> Wish {
   wish
 }
 
+// A leak wastes power but doesn't harm the pump, so it's reported and the village keeps its water.
+fn Pilot.judge_check_valve(edit self, had_drained: Bool) {
+  if had_drained == @knowledge.is_check_valve_leaking { return }
+  if not had_drained and @seconds_off < seconds_for_leak_to_show { return }
+  @knowledge.is_check_valve_leaking = had_drained
+  Panel.show(if had_drained { :check_valve_leaks } else { :check_valve_holds })
+}
+
 fn Pilot.steer(edit self, speed: Speed, power: Deciwatts) -> Wish {
   trusted = @trusted_curve() else return @continue_survey(speed, power)
   depth = trusted.depth_at(speed, power)
-  if @recovering.take() is some(rested) {
-    recovery = Recovery { from: rested.from, to: depth, seconds: rested.seconds }
+  if @depth_at_stop.take() is some(from) {
+    recovery = Recovery { from, to: depth, seconds: @seconds_off }
     Panel.show(:fitted(@knowledge.refill.learn(recovery, trusted.depth)))
   }
 
@@ -98,7 +112,7 @@ fn Pilot.follow_depth(edit self, depth: Depth) -> Wish {
 
 fn Pilot.continue_survey(edit self, speed: Speed, power: Deciwatts) -> Wish {
   // Depths from before and after a survey aren't comparable.
-  @recovering = none
+  @depth_at_stop = none
   match @progress.survey.add(speed, power) {
     :go_to(slower) => :run(slower)
     :rejected => :stop(:odd_load)
@@ -124,7 +138,8 @@ pub fn Pilot.note_start(edit self) {
 
 pub fn Pilot.note_stop(edit self, reason: Reason) {
   @run = none
-  @recovering = @progress.depth.map(from => Recovering { from })
+  @depth_at_stop = @progress.depth
+  @seconds_off = 0
   @knowledge.rest.begin(reason, @knowledge.refill, @progress.has_found_water)
   @knowledge.runs_until_survey = if @casts_doubt_on_curve(reason) {
     0

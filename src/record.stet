@@ -12,6 +12,7 @@ pub data Record { starts: Starts, knowledge: Knowledge = Knowledge {} }
 pub data Knowledge {
   curve: Curve? = none,
   runs_until_survey: RunsUntilSurvey = 0,
+  is_check_valve_leaking: Bool = false,
   refill: Refill = Refill.new(),
   rest: Rest = Rest.new(),
 }

@@ -15,6 +15,8 @@ fn describe(event: Event) -> Text {
     :stopped(run) => describe_stop(run)
     :surveyed(curve) => "learned the normal power: {normal_power(curve)}"
     :fitted(fit) => "the well refills {refill_rate(fit)}"
+    :check_valve_leaks => "warning: the check valve leaks, since the pipe had drained"
+    :check_valve_holds => "the check valve holds again"
     :resting(seconds) => "resting for {span(seconds)}"
     :held_by_start_limit(seconds) =>
       "waiting {span(seconds)}: {starts.max_per_hour} starts in the last hour"

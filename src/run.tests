@@ -33,3 +33,11 @@ test "a drive that stays short of the speed it was given ends the run" {
   expect run.next_finding(Reading { hertz: 42, watts: 800 }, :flow) == :fault(:too_slow)
   expect run.seconds == 10
 }
+
+test "a run that begins over 3% above its settled power shows a drained pipe" {
+  (watts, is_surge) = each((1442, false), (1443, true))
+  var run = Run.new(:hz50)
+  for _ in 0..4 { _ = run.observe(Reading { hertz: 50, watts }, :flow) }
+  expect run.next_finding(normal, :flow) == :measured(14_000)
+  expect run.began_with_surge(14_000) == is_surge
+}

@@ -3,6 +3,7 @@ import time
 
 pub table Kind | word: Str {
   closed_valve | "closed-valve"
+  leak         | "leak"
   dry_season   | "dry-season"
   drought      | "drought"
   weak_supply  | "weak-supply"

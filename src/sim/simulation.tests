@@ -164,3 +164,29 @@ test "a dry season is seen as a lower water table, and not as a slower well" {
   expect outcome.has_fitted(45m, 48.0)
   expect outcome.site.seconds_dry == 0
 }
+
+fn Outcome.times_of(self, event: Event) -> List<Duration> {
+  @entries.filter(entry => entry.event == event).map(entry => entry.time)
+}
+
+test "a leaking check valve is reported once, doesn't stop the pump, and is cleared when mended" {
+  leak = Fault { kind: :leak, start: 30m, length: 4h }
+  outcome = run_site(Setup { ..thirsty, load: each(0.85, 1.15), faults: [leak] }, 8h)
+  expect outcome.times_of(:check_valve_leaks) == [outcome.starts()[1] + 56s]
+  expect outcome.times_of(:check_valve_holds) is [mended] and mended > 270m
+  expect outcome.stops().all(stop => stop.1 == :low_water)
+}
+
+test "a short stop doesn't clear a leak" {
+  faults: List<Fault> = [
+    Fault { kind: :leak, start: 0s, length: 10m },
+    Fault { kind: :power_cut, start: 1s, length: 5m },
+  ]
+
+  outcome = run_site(Setup { ..ample, faults, resets: [20m] }, 30m)
+  expect outcome.starts().size == 2 and outcome.record.knowledge.is_check_valve_leaking
+}
+
+test "a sound check valve is never reported" (seed: Int) {
+  expect run_site(Setup { tank_litres: 500.0, seed }, 7h).times_of(:check_valve_leaks) == []
+}

@@ -14,6 +14,8 @@ const watts_per_flow = 10.6
 const air_watts = 360.0
 
 const outlet_height = 8.0
+const pipe_litres_per_metre = 0.5
+const leak_litres_per_second = 0.05
 const ramp_hertz_per_second = 20
 const weak_supply_hertz = 22
 const dry_season_metres = 8.0
@@ -49,6 +51,9 @@ pub type Site {
   pub readonly seconds_dry: Int = 0,
   commanded: Speed? = none,
   watts: Watts = 0,
+
+  // How far the water in the pipe has dropped below the outlet.
+  empty_metres: F64 = 0.0,
 }
 
 pub fn Site.new(setup: Setup) -> Site {
@@ -97,15 +102,30 @@ pub fn Site.pass_second(edit self) {
     was_tank_full: @tank.is_float_up,
   })
 
-  @litres_delivered += litres
+  if litres == 0.0 and @has(:leak) { litres = -@leak() }
+  delivered = @fill_pipe(litres)
+  @litres_delivered += delivered
   @well.pass_second(@water_table(), litres)
-  @tank.pass_second(@now, litres, @setup.daily_demand)
+  @tank.pass_second(@now, delivered, @setup.daily_demand)
   @now += 1
 }
 
 fn Site.water_table(self) -> F64 {
   if @has(:drought) { return drought_water_table }
   @setup.water_table + if @has(:dry_season) { dry_season_metres } else { 0.0 }
+}
+
+// The height of the water in the pipe above the water in the well.
+fn Site.lift(self) -> F64 { max(@well.depth + outlet_height - @empty_metres, 0.0) }
+
+// The litres that fall back through a bad check valve in a second.
+fn Site.leak(self) -> F64 { min(leak_litres_per_second, @lift() * pipe_litres_per_metre) }
+
+// Adds water at the bottom of the pipe, or takes it away, and returns what comes out at the top.
+fn Site.fill_pipe(edit self, litres: F64) -> F64 {
+  room = @empty_metres * pipe_litres_per_metre
+  @empty_metres = max(room - litres, 0.0) / pipe_litres_per_metre
+  if @has(:closed_valve) { 0.0 } else { max(litres - room, 0.0) }
 }
 
 fn Site.spin_in_air(edit self) {
@@ -117,8 +137,8 @@ fn Site.spin_in_air(edit self) {
 // goes with the square of its speed, and its power with the cube.
 fn Site.pump(edit self) -> F64 {
   ratio = F64(@hertz) / 50.0
-  spare_head = shutoff_head * ratio.powi(2) - (@well.depth + outlet_height)
-  is_moving = spare_head > 0.0 and not @has(:closed_valve)
+  spare_head = shutoff_head * ratio.powi(2) - @lift()
+  is_moving = spare_head > 0.0 and (@empty_metres > 0.0 or not @has(:closed_valve))
   flow = if is_moving { (spare_head / head_lost_per_flow_squared).sqrt() } else { 0.0 }
   @measure(shutoff_watts * ratio.powi(3) + watts_per_flow * flow * ratio.powi(2), jitter: 0.01)
   flow / 60.0

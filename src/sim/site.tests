@@ -57,3 +57,12 @@ test "what the tank can't supply in a day is counted as short" {
   site.run_for(none, 86_400)
   expect (site.tank.litres_short - 17_500.0).abs() < 0.001
 }
+
+test "a leak drains the pipe, which the pump then refills at a higher load" {
+  var site = Site.new(Setup { faults: [Fault { kind: :leak, start: 0s }] })
+  site.run_for(none, 600)
+  site.run_for(:hz50, 4)
+  expect site.watts > 1580 and site.litres_delivered == 0.0
+  site.run_for(:hz50, 30)
+  expect site.watts < 1450 and site.litres_delivered > 0.0
+}
