@@ -1,33 +1,55 @@
 // wellpump: runs a pump controller against a simulated well, and prints what it does.
 import cli
+import error
 import io
-import ./options { Run }
+import ./options { Command, Run }
 import ./panel { Event }
 import ./record { Memory }
 import ./record_file { RecordFile }
 import ./report
 import ./sim/simulation { Simulation }
-import ./sim/site { Site }
 
-fn print_event(site: Site, event: Event) { Console.print(report.event_line(site.now, event)) }
+fn print_lines(lines: [Text]) {
+  for line in lines { Console.print(line) }
+}
+
+fn log_event(options: Run, now: Int, event: Event) {
+  if not options.quiet { Console.print(report.event_line(now, event)) }
+}
 
 fn simulate_site(options: Run) {
   var simulation = Simulation.new(options.setup())
-  simulation.run_until(options.time.seconds(), print_event)
-  simulation.switch_off(print_event)
+  simulation.run_until(options.time.seconds(), (site, event) => log_event(options, site.now, event))
+  simulation.switch_off((site, event) => log_event(options, site.now, event))
 
+  if not options.quiet { Console.print("") }
+  print_lines(report.record_summary(simulation.controller.record()))
   Console.print("")
-  for line in report.site_summary(simulation.site) { Console.print(line) }
+  print_lines(report.site_summary(simulation.site))
 }
 
-fn run(options: Run) {
-  var file = RecordFile.open(options.folder.path())
+fn run(folder: Path, options: Run) {
+  var file = RecordFile.open(folder)
   with Memory = edit file { simulate_site(options) }
   if file.first_failure is some(failure) { fail failure }
 }
 
+fn show(folder: Path) {
+  match record_file.read(folder) {
+    :found(saved) => print_lines(report.record_summary(saved))
+    :blank => fail error.other("there's no record in that folder")
+    :damaged => fail error.other("the record is damaged")
+  }
+}
+
 fn main() -> u8 {
-  options = cli.read<Run>("wellpump") catch e { return cli.report(e) }
-  run(options) catch e { return io.report(1, "wellpump: {e}") }
+  command = cli.read<Command>("wellpump") catch e { return cli.report(e) }
+  match command {
+    :run(folder, options) => run(folder.path(), options)
+    :show(folder) => show(folder.path())
+  } catch e {
+    return io.report(1, "wellpump: {e}")
+  }
+
   0
 }

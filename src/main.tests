@@ -1,5 +1,5 @@
 // These tests run the real main on a simulated machine.
-import server/scenarios { check_concurrent, run_command, set_disk_fault, write_file }
+import server/scenarios { CommandResult, check_concurrent, run_command, set_disk_fault, write_file }
 
 fn with_tool(scene: fn()) { scenarios.run(main, autostart: false, scene) }
 
@@ -13,10 +13,12 @@ fn starts_in(output: Str) -> Int { output.count("  started\n") }
 
 test "it fills the tank, and says why it stopped" with scenarios {
   with_tool(() => {
-    lines = printed_by("well --for 1h --tank 1000")
+    lines = printed_by("run well --for 1h --tank 1000")
     expect lines[0] == "day 1 00:02:00  started"
     expect lines[1].starts_with("day 1 00:04:00  learned the normal power: 173/359/645/991/1427 W")
-    expect lines[2] == "day 1 00:11:16  stopped: the tank is full (water at 46.3 m)"
+    expect lines[2]
+      == "day 1 00:11:16  stopped: the tank is full (498 L in 9 min 16 s, water at 46.3 m)"
+    expect lines.has("  stopped       1 time: the tank is full")
     expect lines.has("  delivered     500 L")
   })
 }
@@ -24,7 +26,7 @@ test "it fills the tank, and says why it stopped" with scenarios {
 test "a setting that's out of range is refused" with scenarios {
   with_tool(() => {
     option = each("--for 0s", "--water-table 34", "--refill 13h", "--tank 499", "--load 116")
-    refused = run_command("well {option}")
+    refused = run_command("run well {option}")
     expect refused.exit_code == 2 and refused.stdout == ""
   })
 }
@@ -32,10 +34,10 @@ test "a setting that's out of range is refused" with scenarios {
 test "starts are counted from one run to the next" with scenarios {
   with_tool(() => {
     for _ in 0..6 {
-      expect printed_by("well --for 3m")[0] == "day 1 00:02:00  started"
+      expect printed_by("run well --for 3m")[0] == "day 1 00:02:00  started"
     }
 
-    lines = printed_by("well --for 1h")
+    lines = printed_by("run well --for 1h")
     expect lines[0] == "day 1 00:02:00  waiting 42 min 1 s: 6 starts in the last hour"
     expect lines[1] == "day 1 00:44:01  started"
   })
@@ -43,23 +45,23 @@ test "starts are counted from one run to the next" with scenarios {
 
 test "whatever kills a run or fails its disk, the starts that it made are counted" with scenarios {
   with_tool(() => {
-    for _ in 0..5 { _ = printed_by("well --for 3m") }
-    troubled = simulate(() => run_command("well --for 3m"))
-    next = run_command("well --for 3m")
+    for _ in 0..5 { _ = printed_by("run well --for 3m") }
+    troubled = simulate(() => run_command("run well --for 3m"))
+    next = run_command("run well --for 3m")
     expect next.exit_code == 0 and not next.stdout.contains("damaged")
     expect starts_in(troubled.stdout) + starts_in(next.stdout) <= 1
   })
 }
 
 test "two runs can't share a record" with scenarios {
-  with_tool(() => check_concurrent("well --for 3m", "well --for 4m", busy: ["busy"]))
+  with_tool(() => check_concurrent("run well --for 3m", "run well --for 4m", busy: ["busy"]))
 }
 
 test "a damaged record keeps the pump off for an hour" with scenarios {
   with_tool(() => {
-    _ = printed_by("well --for 1s")
+    _ = printed_by("run well --for 1s")
     write_file("well/record", each("", "not a record"))
-    lines = printed_by("well --for 2h")
+    lines = printed_by("run well --for 2h")
     expect lines[0] == "day 1 00:00:00  the saved record is damaged, so a new one begins"
     expect lines[2] == "day 1 01:00:00  started"
   })
@@ -67,9 +69,9 @@ test "a damaged record keeps the pump off for an hour" with scenarios {
 
 test "the pump doesn't start if the start can't be saved" with scenarios {
   with_tool(() => {
-    _ = printed_by("well --for 1s")
+    _ = printed_by("run well --for 1s")
     set_disk_fault(:full)
-    finished = run_command("well --for 10m")
+    finished = run_command("run well --for 10m")
     expect finished.exit_code == 1 and finished.stderr.contains("well/record")
     expect finished.stdout.starts_with("day 1 00:02:00  not started: the record can't be saved")
     expect finished.stdout.contains("delivered     0 L")
@@ -78,9 +80,28 @@ test "the pump doesn't start if the start can't be saved" with scenarios {
 
 test "faults and resets happen when the command line says" with scenarios {
   with_tool(() => {
-    lines = printed_by("well --for 1h --reset 5m --fault silent-drive@10m+1m")
+    lines = printed_by("run well --for 1h --reset 5m --fault silent-drive@10m+1m")
     expect lines[2] == "day 1 00:05:00  the controller was reset"
     expect lines[4].starts_with("day 1 00:10:00  stopped: the drive doesn't answer")
-    expect run_command("well --fault fire@1h").exit_code == 2
+    expect run_command("run well --fault fire@1h").exit_code == 2
+  })
+}
+
+test "show prints the record as the last run left it" with scenarios {
+  with_tool(() => {
+    totals = printed_by("run well --for 2h --quiet --tank 9000 --fault leak@0s")
+    shown = printed_by("show well")
+    expect shown == totals[..shown.size]
+    expect shown.has("  check valve   leaking")
+  })
+}
+
+test "show says when there's no record, or a damaged one" with scenarios {
+  with_tool(() => {
+    expect run_command("show well")
+      == CommandResult { exit_code: 1, stderr: "wellpump: there's no record in that folder\n" }
+    write_file("well/record", "not a record")
+    expect run_command("show well")
+      == CommandResult { exit_code: 1, stderr: "wellpump: the record is damaged\n" }
   })
 }

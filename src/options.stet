@@ -10,10 +10,15 @@ type TankLitres = Int where it >= 500
 type DailyLitres = Int where it >= 0
 type LoadPercent = Int where 85 <= it <= 115
 
-// Runs a simulated well pump, and rests the well before it runs dry. The controller's record is
-// kept in FOLDER.
+// Runs a simulated well pump, and rests the well before it runs dry.
+pub type Command =
+  | run(folder: cli.File, Run)  // run the pump, keeping the controller's record in FOLDER
+  | show(folder: cli.File)      // print the record that's in FOLDER
+
+pub Command is cli.Cli
+
 pub data Run {
-  folder: cli.File,
+  quiet: Bool,                   // print only the totals
   time: RunTime = 24h,           // how long to simulate, from midnight
   water_table: WaterTable = 40,  // the depth of the rested water; the pump is at 60
   refill: HalfLife = 45m,        // how long the well takes to refill halfway
@@ -29,7 +34,7 @@ pub data Run {
 }
 
 pub Run is cli.Cli {
-  folder as "FOLDER"
+  quiet as "-q --quiet"
   time as "--for TIME"
   water_table as "--water-table METRES"
   refill as "--refill TIME"

@@ -5,7 +5,7 @@ import ./reason { Reason }
 import ./refill { Fit }
 
 // There's no depth if the run ended before it was measured.
-pub data RunSummary { reason: Reason, depth: Depth? }
+pub data RunSummary { reason: Reason, seconds: Int, millilitres: Size, depth: Depth? }
 
 pub type Event =
   | started

@@ -32,6 +32,7 @@ pub type Pilot {
 data Progress {
   survey: Survey = Survey.new(),
   depth: Depth? = none,
+  millilitres: Size = 0,
   has_measured: Bool = false,
   has_found_water: Bool = false,
   has_slowed: Bool = false,
@@ -66,6 +67,7 @@ pub fn Pilot.wish(edit self, reading: Reading?) -> Wish {
 
   var current = @run else return :run(@starting_speed())
   motor = reading else return :stop(:no_answer)
+  @count_water(motor)
   wish: Wish = match current.observe(motor, pump.classify(motor, @shutoff())) {
     :nothing_yet => :run(current.speed)
     :fault(reason) => :stop(reason)
@@ -79,6 +81,12 @@ pub fn Pilot.wish(edit self, reading: Reading?) -> Wish {
   if wish is :run(speed) { current.speed = speed }
   @run = current
   wish
+}
+
+fn Pilot.count_water(edit self, reading: Reading) {
+  lifted = pump.millilitres(reading, @knowledge.curve?.shutoff else pump.data_sheet_shutoff)
+  @progress.millilitres += lifted
+  @knowledge.millilitres += lifted
 }
 
 // A leak wastes power but doesn't harm the pump, so it's reported and the village keeps its water.
@@ -137,7 +145,8 @@ pub fn Pilot.note_start(edit self) {
 }
 
 pub fn Pilot.note_stop(edit self, reason: Reason) {
-  @run = none
+  ended = @run.take() else panic("a stop follows a start")
+  @knowledge.stops[Int(reason)] += 1
   @depth_at_stop = @progress.depth
   @seconds_off = 0
   @knowledge.rest.begin(reason, @knowledge.refill, @progress.has_found_water)
@@ -147,7 +156,13 @@ pub fn Pilot.note_stop(edit self, reason: Reason) {
     max(@knowledge.runs_until_survey - 1, 0)
   }
 
-  Panel.show(:stopped(RunSummary { reason, depth: @progress.depth }))
+  Panel.show(:stopped(RunSummary {
+    reason,
+    seconds: ended.seconds,
+    millilitres: @progress.millilitres,
+    depth: @progress.depth,
+  }))
+
   if @knowledge.rest.pause is some(pause) { Panel.show(:resting(pause.seconds_left)) }
 }
 

@@ -58,6 +58,13 @@ pub fn depth(speed: Speed, power: Deciwatts, shutoff: Shutoff) -> Depth {
 
 pub fn reach(speed: Speed) -> Depth { depth(speed, 0, data_sheet_shutoff) }
 
+// What the pump lifted in the second of this reading. Noise around the shutoff power isn't counted.
+pub fn millilitres(reading: Reading, shutoff: Shutoff) -> Size {
+  if reading.hertz == 0 or classify(reading, shutoff) is not :flow { return 0 }
+  flow = litres_a_minute(reading.hertz, F64(reading.watts), shutoff)
+  (flow * 1000.0 / 60.0).round().to_int(0, 1 << 40) else panic("the flow is finite")
+}
+
 fn litres_a_minute(hertz: Int, watts: F64, shutoff: Shutoff) -> F64 {
   ratio = speed_ratio(hertz)
   excess = watts / (F64(shutoff) * ratio.powi(3)) - 1.0
@@ -67,6 +74,8 @@ fn litres_a_minute(hertz: Int, watts: F64, shutoff: Shutoff) -> F64 {
 fn speed_ratio(hertz: Int) -> F64 { F64(hertz) / 50.0 }
 
 expect depth(:hz50, 14_400, 800) == 4008
+expect millilitres(Reading { hertz: 50, watts: 1440 }, 800) == 1000
+expect millilitres(Reading { hertz: 50, watts: 808 }, 800) == 0
 expect reach(:hz30) == 3160
 
 test classify {

@@ -15,6 +15,10 @@ pub data Knowledge {
   is_check_valve_leaking: Bool = false,
   refill: Refill = Refill.new(),
   rest: Rest = Rest.new(),
+  millilitres: Size = 0,
+
+  // How many runs have ended for each reason, in the order of `Reason.all`.
+  stops: [Size; 8] = [0; 8],
 }
 
 // The curve is measured again this often, to follow the pump as it wears.

@@ -3,6 +3,8 @@ import ./curve { Curve }
 import ./hardware { Speed }
 import ./panel { Event, RunSummary }
 import ./pump { Depth }
+import ./reason { Reason }
+import ./record { Record }
 import ./refill { Fit }
 import ./sim/site { Site }
 import ./starts
@@ -27,8 +29,34 @@ fn describe(event: Event) -> Text {
 }
 
 fn describe_stop(run: RunSummary) -> Text {
-  water = if run.depth is some(depth) { " (water at {metres(depth)})" } else { "" }
-  "stopped: {run.reason.description}{water}"
+  water = if run.depth is some(depth) { ", water at {metres(depth)}" } else { "" }
+  pumped = "{litres(F64(run.millilitres) / 1000.0)} in {span(run.seconds)}"
+  "stopped: {run.reason.description} ({pumped}{water})"
+}
+
+pub fn record_summary(record: Record) -> List<Text> {
+  known = record.knowledge
+  unknown = "not learned yet"
+  var lines: List<Text> = [
+    "The controller's record, from all runs",
+    "  pumped        about {litres(F64(known.millilitres) / 1000.0)}",
+    "  normal power  {known.curve.map(normal_power) else unknown}",
+    "  refills       {known.refill.fit.map(refill_rate) else unknown}",
+    "  check valve   {if known.is_check_valve_leaking { "leaking" } else { "no leak seen" }}",
+  ]
+
+  if known.rest.pause is some(pause) {
+    lines.push("  resting       {span(pause.seconds_left)} more: {pause.reason.description}")
+  }
+
+  for reason in Reason.all {
+    count = known.stops[Int(reason)]
+    if count > 0 {
+      lines.push("  stopped       {count.with_noun("time", "times")}: {reason.description}")
+    }
+  }
+
+  lines
 }
 
 // What really happened at the site, which the controller can't see.

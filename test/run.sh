@@ -2,7 +2,7 @@
 # Runs the built program, $PROGRAM, in an empty folder.
 set -eu
 
-"$PROGRAM" well --for 6h > out
+"$PROGRAM" run well --for 6h > out
 grep -q 'stopped: the tank is full' out
 test -s well/record
 

@@ -190,3 +190,9 @@ test "a short stop doesn't clear a leak" {
 test "a sound check valve is never reported" (seed: Int) {
   expect run_site(Setup { tank_litres: 500.0, seed }, 7h).times_of(:check_valve_leaks) == []
 }
+
+test "the water that's reported is within 4% of what reached the tank" (seed: Int) {
+  outcome = run_site(Setup { ..thirsty, load: each(0.85, 1.15), seed }, 3h)
+  reported = F64(outcome.record.knowledge.millilitres) / 1000.0
+  expect (reported / outcome.site.litres_delivered - 1.0).abs() < 0.04
+}
