@@ -6,7 +6,8 @@
 import bytes { Bytes }
 import ./pump { Depth }
 
-const kept_recoveries = 8
+// About a busy day's worth, so that they usually include a night's long rest.
+const kept_recoveries = 20
 
 // The half-lives that are tried run from a minute to 17 hours, in steps of 4%.
 const steps_per_doubling = 16

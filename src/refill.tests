@@ -21,11 +21,11 @@ test "rests that are all long enough to refill the well leave the half-life alon
 
 test "old recoveries are forgotten" {
   var refill = Refill.new()
-  for _ in 0..8 {
+  for _ in 0..20 {
     _ = refill.learn(Recovery { from: 5600, to: 5500, seconds: 3600 }, 4000)
   }
 
-  for recovery in exact[..] + exact { _ = refill.learn(recovery, 4000) }
+  for at in 0..20 { _ = refill.learn(exact[at % 4], 4000) }
   expect 3400 < refill.half_life() < 3800
 }
 

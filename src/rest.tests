@@ -30,8 +30,8 @@ test "a low well rests for one half-life, from ten minutes to six hours" {
   expect minutes_of_rest(edit rest, :low_water, refilled_in(half_life, 1), true) == minutes
 }
 
-test "after seven short rests comes one that's three times as long" {
-  (count, minutes) = each((6, 32), (7, 96))
+test "after 19 short rests comes one that's three times as long" {
+  (count, minutes) = each((18, 32), (19, 96))
   var rest = Rest.new()
   expect minutes_of_rest(edit rest, :low_water, refilled_in(1920, count), true) == minutes
 }

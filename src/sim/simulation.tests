@@ -1,7 +1,7 @@
 // These tests run the real controller on the simulated site, whose referee checks every second.
 import ../reason { Reason }
 import ../record { Memory, Record, Stored }
-import ./fault { Fault, Offset }
+import ./fault { Fault, Kind, Offset }
 
 type FakeMemory { stored: Stored }
 
@@ -195,4 +195,65 @@ test "the water that's reported is within 4% of what reached the tank" (seed: In
   outcome = run_site(Setup { ..thirsty, load: each(0.85, 1.15), seed }, 3h)
   reported = F64(outcome.record.knowledge.millilitres) / 1000.0
   expect (reported / outcome.site.litres_delivered - 1.0).abs() < 0.04
+}
+
+type Minute = Int where 0 <= it < 240
+type Metres = Int where 35 <= it <= 70
+type HealthyMetres = Int where 35 <= it <= 52
+type HalfLifeMinutes = Int where 1 <= it <= 720
+type Percent = Int where 85 <= it <= 115
+data Trouble { kind: Kind, start: Minute, second: u8, length: u16 }
+
+data Village {
+  half_life: HalfLifeMinutes,
+  spare_litres: u16,
+  demand: u16,
+  load: Percent,
+  seed: Int,
+}
+
+fn Village.setup(self, water_table: Int) -> Setup {
+  Setup {
+    water_table: F64(water_table),
+    half_life: 1m * @half_life,
+    tank_litres: 500.0 + F64(@spare_litres),
+    daily_demand: F64(@demand),
+    load: F64(@load) / 100.0,
+    seed: @seed,
+  }
+}
+
+test "whatever goes wrong, the motor's rules hold and no fault is mistaken for another" (
+  village: Village,
+  water_table: Metres,
+  troubles: List<Trouble>,
+  resets: List<Minute>,
+) {
+  var setup = village.setup(water_table)
+  for minute in resets { setup.resets.push(1m * minute) }
+  for trouble in troubles {
+    start = 1m * trouble.start + 1s * Int(trouble.second)
+    setup.faults.push(Fault { kind: trouble.kind, start, length: 1s * Int(trouble.length) })
+  }
+
+  outcome = run_site(setup, 4h)
+  kinds = troubles.map(trouble => trouble.kind)
+  reasons = outcome.stops().map(stop => stop.1)
+  expect outcome.site.seconds_dry > 0 or not reasons.has(:air)
+  expect kinds.has(:closed_valve) or not reasons.has(:closed_valve)
+  expect kinds.has(:weak_supply) or not reasons.has(:too_slow)
+  expect kinds.has(:leak) or outcome.times_of(:check_valve_leaks) == []
+}
+
+test "with nothing wrong, a well never runs dry, and only a full tank or low water stops it" (
+  village: Village,
+  water_table: HealthyMetres,
+) {
+  outcome = run_site(village.setup(water_table), 10h)
+  expect outcome.site.seconds_dry == 0 and outcome.site.litres_delivered > 200.0
+  expect outcome.stops().all(stop => stop.1 is :tank_full | :low_water)
+}
+
+test "an ordinary village gets all the water that it wants for three days" {
+  expect run_site(Setup {}, 72h).site.tank.litres_short == 0.0
 }
