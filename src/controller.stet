@@ -1,6 +1,6 @@
 // The pump's controller: once a second it reads its inputs, decides, and commands the drive.
 import ./hardware { Drive, Float }
-import ./interlock { Change, Interlock, Sensed }
+import ./interlock { Change, Interlock, Sensed, is_under }
 import ./panel { Panel }
 import ./pilot { Pilot }
 import ./record { Memory, Record }
@@ -36,6 +36,19 @@ pub fn Controller.boot() -> Controller {
 
 // Call this once a second.
 pub fn Controller.tick(edit self) {
+  claim Drive.command.calls.size == 1
+
+  // The motor is only told to run if the float has just said that the tank isn't full.
+  claim before Drive.command(speed) { speed is none or last Float.is_tank_full returned false }
+
+  // Whatever has been learned, a pump at half of its data sheet's no-flow power is stopped.
+  claim before Drive.command(speed) {
+    last Drive.read returned reading
+      and if reading is some(motor) and motor.hertz >= 30 {
+        if is_under(50, motor, 800) { speed is none }
+      }
+  }
+
   sensed = Sensed { is_tank_full: Float.is_tank_full(), reading: Drive.read() }
   known_curve = @pilot.knowledge.curve
   wish = @pilot.wish(sensed.reading)

@@ -12,6 +12,8 @@ pub table Speed | hertz: Hertz {
   hz50          | 50
 }
 
+claim every speed: Speed { speed.hertz >= 30 }
+
 // What the drive measures at the motor.
 pub data Reading { hertz: Hertz, watts: Watts }
 

@@ -37,8 +37,39 @@ pub type Interlock {
 // The motor may have been running just before a reset, so a new interlock waits out the backspin.
 pub fn Interlock.new(starts: Starts) -> Interlock { Interlock { starts } }
 
+// Whether the power is under this percentage of what the pump takes at that speed with no flow.
+pub spec fn is_under(percent: Int, motor: Reading, shutoff: Int) -> Bool {
+  100 * motor.watts * 50 * 50 * 50 < percent * shutoff * motor.hertz * motor.hertz * motor.hertz
+}
+
 // Decides the motor's speed for the next second. Call it once a second.
 pub fn Interlock.step(edit self, sensed: Sensed, shutoff: Shutoff, wish: Wish) -> Change {
+  // A full tank stops the motor, and so does a wish to stop or a drive that doesn't answer.
+  claim if sensed.is_tank_full or wish is :stop(_) or sensed.reading is none { @speed is none }
+
+  // So does a reading of air.
+  claim if old @speed is not none and sensed.reading is some(motor) and motor.hertz >= 30 {
+    if is_under(70, motor, shutoff) { @speed is none }
+  }
+
+  // Once the motor has reached its minimum speed, it's stopped if it falls back.
+  claim if old @speed is not none and sensed.reading is some(motor) {
+    if motor.hertz >= 30 { @ramp_left == 0 } else if old @ramp_left == 0 { @speed is none }
+  }
+
+  // The motor is never kept from starting, or stopped, without one of the rules' reasons.
+  claim if wish is :run(speed) and not sensed.is_tank_full and sensed.reading is some(motor) {
+    if old @speed is none {
+      if motor.hertz == 0 and old @still_readings >= 120 and old @starts.ages[5] >= 3600 {
+        @speed == speed
+      }
+    } else if motor.hertz >= 30 {
+      is_under(70, motor, shutoff) or @speed == speed
+    } else {
+      old @ramp_left <= 1 or @speed == speed
+    }
+  }
+
   @starts.pass_second()
   @watch_motor(sensed.reading)
 
