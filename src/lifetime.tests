@@ -1,0 +1,22 @@
+import ./hardware { Reading }
+
+const still = Sensed { is_tank_full: false, reading: Reading { hertz: 0, watts: 0 } }
+
+// Resets the controller as soon as it has started the motor, for two hours.
+fn starts_when_reset_at_once(first_save: SaveFate) -> List<Int> {
+  var lifetime = Lifetime.new()
+  for _ in 0..7200 {
+    lifetime.pass_second(still, first_save, :fails_unwritten)
+    if lifetime.is_powered { lifetime.reset(0, is_record_damaged: false) }
+  }
+
+  lifetime.starts
+}
+
+test "a lifetime sees the controller's starts, right up to the limit" {
+  expect starts_when_reset_at_once(:works)[..7] == [121, 242, 363, 484, 605, 726, 3722]
+}
+
+test "there's no start without a save that's known to have worked" {
+  expect starts_when_reset_at_once(each(:fails_unwritten, :fails_written, :fails_damaged)) == []
+}
