@@ -91,8 +91,10 @@ pub type Lifetime {
     @starts.last() is some(start) and @controller.interlock.ramp_left <= max(start + 3 - @now, 0)
   }
 
+const unplugged = Sensed { is_tank_full: false, reading: none }
+
 fn boot(stored: Stored) -> Controller {
-  var board = Board { sensed: Sensed { is_tank_full: false, reading: none }, stored }
+  var board = Board { sensed: unplugged, stored }
   with Memory, Panel = edit board { Controller.boot() }
 }
 
@@ -134,6 +136,15 @@ pub fn Lifetime.pass_second(
   if board.is_powered and not @is_powered { @starts.push(@now) }
   @is_powered = board.is_powered
   if @is_powered or sensed.reading?.hertz != 0 { @last_moving = @now }
+}
+
+pub fn Lifetime.switch_off(edit self, save: SaveFate) {
+  claim @starts == old @starts and not @is_powered
+
+  var board = Board { sensed: unplugged, stored: @stored, next_save: save, is_powered: true }
+  with Drive, Memory, Panel = edit board { @controller.switch_off() }
+  @stored = board.stored
+  @is_powered = board.is_powered
 }
 
 // The controller is off for any time, and boots from its record, which may be damaged meanwhile.
