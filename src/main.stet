@@ -14,7 +14,8 @@ fn print_lines(lines: [Text]) {
 }
 
 fn log_event(options: Run, now: Int, event: Event) {
-  if not options.quiet { Console.print(report.event_line(now, event)) }
+  // The totals alone wouldn't show that the record was lost.
+  if not options.quiet or event is :record_damaged { Console.print(report.event_line(now, event)) }
 }
 
 fn simulate_site(options: Run) {

@@ -105,3 +105,10 @@ test "show says when there's no record, or a damaged one" with scenarios {
       == CommandResult { exit_code: 1, stderr: "wellpump: the record is damaged\n" }
   })
 }
+
+test "a quiet run still says that the record was damaged" with scenarios {
+  with_tool(() => {
+    write_file("well/record", "not a record")
+    expect printed_by("run well --for 1m --quiet")[0].contains("damaged")
+  })
+}
