@@ -53,6 +53,8 @@ pub fn decode(encoded: [u8]) -> Record? {
 
 test "a record reads back" (record: Record) { expect decode(encode(record)) == record }
 
+test "a record fits in a kilobyte" (record: Record) { expect encode(record).size <= 1024 }
+
 test "a record with a changed byte is refused" (record: Record, position: u16, byte: u8) {
   var encoded = encode(record)
   at = Int(position) % encoded.size

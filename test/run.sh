@@ -2,9 +2,26 @@
 # Runs the built program, $PROGRAM, in an empty folder.
 set -eu
 
-"$PROGRAM" run well --for 6h > out
-grep -q 'stopped: the tank is full' out
-test -s well/record
+expect_text() {
+  grep -qF -- "$2" "$1" || { echo "expected '$2' in $1, but got: $(tail -n 20 "$1")"; exit 1; }
+}
 
-"$PROGRAM" --help > out
-grep -q usage out
+# A month with a dry season, a leak and a closed valve never runs the pump dry.
+"$PROGRAM" run month --for 30d --fault dry-season@10d+10d --fault leak@25d \
+  --fault closed-valve@5d+12h --fault power-cut@7d+3h > out
+expect_text out 'ran dry for   0 s'
+test "$(wc -c < month/record)" -le 1024
+
+"$PROGRAM" show month > out
+expect_text out 'check valve   leaking'
+expect_text out 'the tank is full'
+expect_text out 'the water is low'
+expect_text out 'a valve is closed'
+
+# Seven runs of three minutes get only six starts between them.
+for _ in 1 2 3 4 5 6 7; do "$PROGRAM" run short --for 3m; done > out
+test "$(grep -c '  started$' out)" -eq 6
+expect_text out '6 starts in the last hour'
+
+"$PROGRAM" run --help > out
+expect_text out usage
