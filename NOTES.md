@@ -3,7 +3,12 @@
 ## Open questions
 - The spec gives no numbers. These are taken from a typical 4-inch submersible pump: at most 6
   starts an hour, a minimum speed of 30 Hz that has to be reached within 3 seconds, and a wait of
-  2 minutes for backward spinning to end. A real pump's data sheet should replace them.
+  2 minutes for backward spinning to end. A real pump's data sheet should replace them, along with
+  the curves and the pump's depth in src/pump.stet.
+- Should a leaking check valve stop the pump? It only gives a warning, so the village keeps its
+  water.
+- Should a missing record be treated like a damaged one? It's taken to be a new pump, so deleting
+  the record also forgets the last hour's starts.
 
 ## Rules that always hold
 1. When the float says that the tank is full, the pump stops at once.
@@ -12,5 +17,32 @@
 4. The motor never lingers below 30 Hz. It has 3 seconds to get there, and is stopped if it falls
    back.
 5. The motor never restarts until it has been still for 2 minutes, even after a reset.
-6. The well is rested before the water falls to the pump's intake.
+6. The well is rested before the water falls to the pump's intake. But the depth is only known after
+   a minute or two of pumping, so rule 2 is what protects a well that's nearly dry even when rested,
+   or whose runs are all cut short.
 7. The village gets its water: when nothing above forbids it and the well has rested, the pump runs.
+
+## Other rules
+- Each run of the command is a reset of the controller. The site starts afresh at midnight, with a
+  rested well and a half-full tank, and only the record carries over.
+- The controller has no calendar clock. Time without power doesn't count toward a rest or the start
+  limit, and a reset loses up to 15 minutes of those, and of the water total. A run that a reset or
+  a power cut ends isn't counted among the stops.
+- A start that can't be saved doesn't happen.
+- A damaged record is reported and replaced. Its learning is lost, and the pump stays off for an
+  hour.
+- A low well rests for at least 10 minutes. After air, the rest is twice as long as for a low well.
+  After a closed valve or a survey that makes no sense it's 10 minutes, and after a motor that can't
+  hold its speed, 5.
+- Each run in a row that finds no water doubles the next rest, up to 8 times. No rest is over
+  6 hours.
+- The half-life is taken to be 30 minutes until it has been fitted. After 19 short rests in a row,
+  one lasts three half-lives, to find the water table.
+- The survey is repeated every 50 runs, on the second run after a reset, and after air, a closed
+  valve or a run that found the water already low. If the motor's power has changed by over 2%, the
+  refill is fitted afresh.
+- A leak's warning is cleared by a start that finds the pipe full after at least 10 minutes off.
+  Until then, the water total includes up to 35 L a start that only refilled the pipe.
+- The survey needs water that's too deep to lift at 30 Hz, and a motor near its data sheet. So the
+  simulated water table is at least 35 m down, and the motor's load is within 15%.
+- The simulated tank holds at least 500 L, so that a survey can finish before the float rises.
