@@ -1,11 +1,15 @@
-import arrays
-
 // Worked out by hand from the data sheet, for water at 40 m.
 const at_40_metres: [Deciwatts; 5] = [1728, 3712, 6560, 10_055, 14_404]
 
+fn scaled(percent: Int) -> [Deciwatts; 5] {
+  var normal = at_40_metres
+  for edit power in normal { power = power * percent / 100 }
+  normal
+}
+
 test "a survey finds the shutoff power and the depth, whatever the motor's load" {
   percent = each(85, 100, 115)
-  curve = Curve.of(arrays.map(at_40_metres, power => power * percent / 100)) else panic("rejected")
+  curve = Curve.of(scaled(percent)) else panic("rejected")
   expect curve.shutoff == 8 * percent
   expect (curve.depth - 4000).abs() <= 10
 }
@@ -19,7 +23,7 @@ test "a survey is rejected if a valve was closed for one of its steps" {
 
 test "a survey is rejected if no water moved, or the motor is another size" {
   expect Curve.of([1728, 2744, 4096, 5832, 8000]) is none
-  expect Curve.of(arrays.map(at_40_metres, power => power * 2)) is none
+  expect Curve.of(scaled(200)) is none
 }
 
 test "a survey needs a slowest step within a quarter of the data sheet" (normal: [Deciwatts; 5]) {
