@@ -145,6 +145,10 @@ pub fn Pilot.note_start(edit self) {
 }
 
 pub fn Pilot.note_stop(edit self, reason: Reason) {
+  // After air, a closed valve or water that was already low, the next run is a survey.
+  claim if reason is :air | :closed_valve { @trusted_curve() is none }
+  claim if reason is :low_water and not old @progress.has_found_water { @trusted_curve() is none }
+
   ended = @run.take() else panic("a stop follows a start")
   @knowledge.stops[Int(reason)] += 1
   @depth_at_stop = @progress.depth

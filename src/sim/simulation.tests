@@ -116,6 +116,20 @@ test "the survey is repeated every 50 runs" {
   expect outcome.surveys() == 2
 }
 
+test "the run after air or a closed valve is a survey, and the run after other faults isn't" {
+  (kind, reason, surveys) = each(
+    (Kind.drought, Reason.air, 2),
+    (Kind.closed_valve, Reason.closed_valve, 2),
+    (Kind.weak_supply, Reason.too_slow, 1),
+    (Kind.silent_drive, Reason.no_answer, 1),
+  )
+
+  setup = with_fault(Fault { kind, start: 10m, length: 4m })
+  outcome = run_site(Setup { ..setup, half_life: 1m }, 90m)
+  expect outcome.stops().map(stop => stop.1) == [reason]
+  expect outcome.starts().size == 2 and outcome.surveys() == surveys
+}
+
 // The pump outruns this well, and the tank is too large to fill.
 const thirsty = Setup { tank_litres: 1_000_000.0 }
 

@@ -1,0 +1,58 @@
+// These tests give the pilot exact readings, so that they can pin its thresholds.
+import ./panel { Event }
+
+type NoPanel {}
+
+NoPanel is Panel {
+  fn show(self, _event: Event) {}
+}
+
+with Panel = NoPanel {}
+
+// What the data sheet's pump reads with the water at this depth, if its motor has this load.
+fn reading_at(speed: Speed, metres: F64, load: F64) -> Reading {
+  ratio = F64(speed.hertz) / 50.0
+  flow = (max(110.0 * ratio * ratio - metres - 8.0, 0.0) / 0.0172).sqrt()
+  watts = load * 800.0 * ratio * ratio * (ratio + flow / 75.0)
+  Reading { hertz: speed.hertz, watts: watts.round().to_int(0, 10_000) else panic("out of range") }
+}
+
+// Waits out any rest, and starts a run.
+fn Pilot.start(edit self) {
+  while @wish(Reading { hertz: 0, watts: 0 }) is :stop(_) {}
+  @note_start()
+}
+
+// Goes on with the run, and returns the pilot's last wish. The run ends if that's to stop.
+fn Pilot.pump_for(edit self, time: Duration, metres: F64, load: F64 = 1.0) -> Wish {
+  var speed = @run?.speed else panic("the pump is off")
+  for _ in 0..time.seconds() {
+    match @wish(reading_at(speed, metres, load)) {
+      :run(next) => speed = next
+      :stop(reason) => {
+        @note_stop(reason)
+        return :stop(reason)
+      }
+    }
+  }
+
+  :run(speed)
+}
+
+// A pilot in its first run, which has just surveyed the pump with the water at 40 m.
+fn surveyed() -> Pilot {
+  var pilot = Pilot.new(Knowledge {})
+  pilot.start()
+  expect pilot.pump_for(2m, 40.0) == :run(:hz50) and pilot.trusted_curve() is not none
+  pilot
+}
+
+test "low water calls for a survey only if the run never found it any higher" {
+  var pilot = surveyed()
+  expect pilot.pump_for(1m, 57.0) == :stop(:low_water)
+  expect pilot.trusted_curve() is not none
+
+  pilot.start()
+  expect pilot.pump_for(1m, 57.0) == :stop(:low_water)
+  expect pilot.trusted_curve() is none
+}
