@@ -1,6 +1,6 @@
 // The pump's controller: once a second it reads its inputs, decides, and commands the drive.
 import ./hardware { Drive, Float }
-import ./interlock { Change, Interlock, Sensed, is_under }
+import ./interlock { Change, Interlock, Sensed, is_air }
 import ./panel { Panel }
 import ./pilot { Pilot }
 import ./record { Memory, Record }
@@ -41,18 +41,19 @@ pub fn Controller.tick(edit self) {
   // The motor is only told to run if the float has just said that the tank isn't full.
   claim before Drive.command(speed) { speed is none or last Float.is_tank_full returned false }
 
-  // Whatever has been learned, a pump at half of its data sheet's no-flow power is stopped.
+  // Air stops the pump. Whatever has been learned, that includes all under 480 W at 50 Hz.
   claim before Drive.command(speed) {
     last Drive.read returned reading
       and if reading is some(motor) and motor.hertz >= 30 {
-        if is_under(50, motor, 800) { speed is none }
+        if is_air(motor, (old @pilot).shutoff()) { speed is none }
       }
   }
 
   sensed = Sensed { is_tank_full: Float.is_tank_full(), reading: Drive.read() }
   known_curve = @pilot.knowledge.curve
+  shutoff = @pilot.shutoff()
   wish = @pilot.wish(sensed.reading)
-  var change = @interlock.step(sensed, @pilot.shutoff(), wish)
+  var change = @interlock.step(sensed, shutoff, wish)
 
   // A start is saved before it happens, so that no reset can make the controller forget it.
   if change is :started and not @save() {

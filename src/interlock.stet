@@ -42,6 +42,11 @@ pub spec fn is_under(percent: Int, motor: Reading, shutoff: Int) -> Bool {
   100 * motor.watts * 50 * 50 * 50 < percent * shutoff * motor.hertz * motor.hertz * motor.hertz
 }
 
+// Whether a motor that's up to speed reads as air, against this shutoff or against the data sheet.
+pub spec fn is_air(motor: Reading, shutoff: Int) -> Bool {
+  is_under(70, motor, shutoff) or is_under(60, motor, 800)
+}
+
 // Decides the motor's speed for the next second. Call it once a second.
 pub fn Interlock.step(edit self, sensed: Sensed, shutoff: Shutoff, wish: Wish) -> Change {
   // A full tank stops the motor, and so does a wish to stop or a drive that doesn't answer.
@@ -49,7 +54,7 @@ pub fn Interlock.step(edit self, sensed: Sensed, shutoff: Shutoff, wish: Wish) -
 
   // So does a reading of air.
   claim if old @speed is not none and sensed.reading is some(motor) and motor.hertz >= 30 {
-    if is_under(70, motor, shutoff) { @speed is none }
+    if is_air(motor, shutoff) { @speed is none }
   }
 
   // Once the motor has reached its minimum speed, it's stopped if it falls back.
@@ -64,7 +69,7 @@ pub fn Interlock.step(edit self, sensed: Sensed, shutoff: Shutoff, wish: Wish) -
         @speed == speed
       }
     } else if motor.hertz >= 30 {
-      is_under(70, motor, shutoff) or @speed == speed
+      is_air(motor, shutoff) or @speed == speed
     } else {
       old @ramp_left <= 1 or @speed == speed
     }

@@ -25,10 +25,16 @@ pub const data_sheet_shutoff: Shutoff = 800
 // speed, and lifting water at a working speed takes at least 150%.
 pub type Load = air | no_flow | flow
 
+// The heaviest motor takes up to 57% of the data sheet's shutoff power in air. So anything under
+// 60% is air, even if the shutoff was learned from a much lighter motor.
+const surely_air_percent = 60
+
 pub fn classify(reading: Reading, shutoff: Shutoff) -> Load {
   // Power goes with the cube of the speed. Both sides are multiplied by 50³ to stay whole.
   actual = reading.watts * 125_000
-  at_shutoff = shutoff * reading.hertz * reading.hertz * reading.hertz
+  cubed = reading.hertz * reading.hertz * reading.hertz
+  at_shutoff = shutoff * cubed
+  if 100 * actual < surely_air_percent * data_sheet_shutoff * cubed { return :air }
   if 100 * actual < 70 * at_shutoff { return :air }
   if 100 * actual < 125 * at_shutoff { :no_flow } else { :flow }
 }
@@ -81,6 +87,8 @@ expect reach(:hz30) == 3160
 test classify {
   Reading { hertz: 50, watts: 559 }, 800  => :air
   Reading { hertz: 50, watts: 560 }, 800  => :no_flow
+  Reading { hertz: 50, watts: 479 }, 600  => :air
+  Reading { hertz: 50, watts: 480 }, 600  => :no_flow
   Reading { hertz: 50, watts: 999 }, 800  => :no_flow
   Reading { hertz: 50, watts: 1000 }, 800 => :flow
   Reading { hertz: 50, watts: 1000 }, 900 => :no_flow

@@ -29,6 +29,18 @@ test "the load sags as the water falls, and collapses when the pump draws air" {
   expect site.well.depth > 59.7 and site.watts < 400
 }
 
+// This joins the simulated pump to the claim on `Controller.tick`.
+test "in air, even the heaviest motor reads under 60% of the data sheet's no-flow power" {
+  var site = Site.new(Setup { load: 1.15 })
+  for hertz in 30..=50 {
+    site.hertz = hertz
+    for _ in 0..1000 {
+      site.spin_in_air()
+      expect F64(site.watts) < 480.0 * (F64(hertz) / 50.0).powi(3)
+    }
+  }
+}
+
 test "the well makes up half of its drawdown in one half-life" {
   var site = Site.new(no_demand)
   site.run_for(:hz50, 1800)
