@@ -34,6 +34,8 @@
 - A low well rests for at least 10 minutes. After air, the rest is twice as long as for a low well.
   After a closed valve or a survey that makes no sense it's 10 minutes, and after a motor that can't
   hold its speed, 5.
+- If the float rises in the same second as another reason to stop, the other is the one that's
+  reported, so that its rest isn't skipped.
 - Each run in a row that finds no water doubles the next rest, up to 8 times. No rest is over
   6 hours.
 - The half-life is taken to be 30 minutes until it has been fitted. After 19 short rests in a row,

@@ -52,9 +52,13 @@ pub fn Interlock.step(edit self, sensed: Sensed, shutoff: Shutoff, wish: Wish) -
   // A full tank stops the motor, and so does a wish to stop or a drive that doesn't answer.
   claim if sensed.is_tank_full or wish is :stop(_) or sensed.reading is none { @speed is none }
 
-  // So does a reading of air.
+  // So does a reading of air. Neither that nor the wish's reason is put down to anything else.
   claim if old @speed is not none and sensed.reading is some(motor) and motor.hertz >= 30 {
-    if is_air(motor, shutoff) { @speed is none }
+    if is_air(motor, shutoff) {
+      @speed is none and result == :stopped(:air)
+    } else if wish is :stop(reason) {
+      result == :stopped(reason)
+    }
   }
 
   // Once the motor has reached its minimum speed, it's stopped if it falls back.
@@ -78,9 +82,11 @@ pub fn Interlock.step(edit self, sensed: Sensed, shutoff: Shutoff, wish: Wish) -
   @starts.pass_second()
   @watch_motor(sensed.reading)
 
-  allowed: Wish = if @danger(sensed, shutoff) is some(reason) { :stop(reason) } else { wish }
-  match allowed {
+  // A full tank comes last, since it earns no rest and mustn't hide a reason that does.
+  if @danger(sensed.reading, shutoff) is some(reason) { return @stop(reason) }
+  match wish {
     :stop(reason) => @stop(reason)
+    :run(_) if sensed.is_tank_full => @stop(:tank_full)
     :run(speed) => @run(speed)
   }
 }
@@ -119,10 +125,9 @@ fn Interlock.watch_motor(edit self, reading: Reading?) {
   @ramp_left = if is_up_to_speed { 0 } else { max(@ramp_left - 1, 0) }
 }
 
-// Returns why the motor mustn't run now, whatever is wished.
-fn Interlock.danger(self, sensed: Sensed, shutoff: Shutoff) -> Reason? {
-  if sensed.is_tank_full { return :tank_full }
-  motor = sensed.reading else return :no_answer
+// Returns why this reading means that the motor mustn't run, whatever is wished.
+fn Interlock.danger(self, reading: Reading?, shutoff: Shutoff) -> Reason? {
+  motor = reading else return :no_answer
   if @speed is none { return none }
   if motor.hertz < min_hertz {
     return if @ramp_left == 0 { :too_slow } else { none }

@@ -32,6 +32,15 @@ test "one reading of air stops the motor" {
   expect interlock.step(dry, 800, :run(:hz50)) == :stopped(:air)
 }
 
+test "a float that rises in the same second doesn't hide air or low water" {
+  (watts, wish, reason) =
+    each((360, Wish.run(:hz50), Reason.air), (1350, Wish.stop(:low_water), Reason.low_water))
+
+  var interlock = just_started()
+  both = Sensed { is_tank_full: true, reading: Reading { hertz: 50, watts } }
+  expect interlock.step(both, 800, wish) == :stopped(reason)
+}
+
 test "a running motor follows the wish" {
   var interlock = just_started()
   expect interlock.step(at_hertz(50), 800, :run(:hz45)) == :unchanged
