@@ -1,7 +1,7 @@
 // Decides what the pump should be doing, from what it has learned. The interlock may overrule it.
 import ./curve { Curve, Survey }
 import ./hardware { Reading, Speed }
-import ./interlock { Wish }
+import ./interlock { Wish, is_under }
 import ./panel { Panel, RunSummary }
 import ./pump { Deciwatts, Depth, Shutoff }
 import ./reason { Reason }
@@ -59,8 +59,32 @@ fn Pilot.starting_speed(self) -> Speed {
   if @trusted_curve() is none { :hz50 } else { :hz45 }
 }
 
+pub spec fn Pilot.is_running(self) -> Bool { @run is not none }
+
 // Call this once a second.
 pub fn Pilot.wish(edit self, reading: Reading?) -> Wish {
+  // With the pump off, it asks to run as soon as the rest is over, and no sooner.
+  claim @knowledge.rest.seconds_left() == max(old @knowledge.rest.seconds_left() - 1, 0)
+  claim if not @is_running() { (result is :run(_)) == (@knowledge.rest.seconds_left() == 0) }
+
+  // It never goes on once it has measured the water at 56 m or deeper.
+  claim if @progress.depth != old @progress.depth and @progress.depth is some(depth) {
+    (result == :stop(:low_water)) == (depth >= 5600)
+  }
+
+  // It only ends a run for something that it has seen.
+  claim if old @run is some(run) and old @knowledge.rest.pause is none and result is :stop(reason) {
+    match reason {
+      :low_water => @progress.depth is some(depth) and depth >= 5600
+      :closed_valve =>
+        reading is some(motor) and motor.hertz >= 45 and is_under(125, motor, (old self).shutoff())
+      :odd_load => (old self).trusted_curve() is none and run.speed is :hz30
+      :too_slow => reading is some(motor) and motor.hertz != run.speed.hertz
+      :no_answer => reading is none
+      :tank_full | :air | :switched_off => false
+    }
+  }
+
   if @run is none { @seconds_off += 1 }
   @knowledge.rest.pass_second()
   if @knowledge.rest.pause is some(pause) { return :stop(pause.reason) }

@@ -22,6 +22,8 @@ pub Rest is Bytes
 
 pub fn Rest.new() -> Rest { Rest {} }
 
+pub spec fn Rest.seconds_left(self) -> Int { @pause?.seconds_left else 0 }
+
 // The well refills fastest at first, so waiting for more than half would cost the village water.
 // But the fit needs a long rest now and then, if a full tank hasn't given it one.
 fn refill_seconds(refill: Refill) -> Int {
@@ -40,6 +42,15 @@ fn usual_seconds(reason: Reason, refill: Refill) -> Int? {
 }
 
 pub fn Rest.begin(edit self, reason: Reason, refill: Refill, was_useful: Bool) {
+  // The well and the motor get their rest, but the village never waits for a stop that did no harm.
+  claim match reason {
+    :air => @seconds_left() >= 20 * 60
+    :low_water => @seconds_left() >= 10 * 60
+    :closed_valve | :odd_load => 10 * 60 <= @seconds_left() <= 80 * 60
+    :too_slow => 5 * 60 <= @seconds_left() <= 40 * 60
+    :tank_full | :no_answer | :switched_off => @pause == old @pause
+  }
+
   if was_useful { @doublings = 0 }
   usual = usual_seconds(reason, refill) else return
   @pause = Pause { reason, seconds_left: min(usual << @doublings, longest_rest) }
@@ -47,6 +58,8 @@ pub fn Rest.begin(edit self, reason: Reason, refill: Refill, was_useful: Bool) {
 }
 
 pub fn Rest.pass_second(edit self) {
+  claim @seconds_left() == max((old self).seconds_left() - 1, 0)
+
   pause = @pause else return
   @pause = RestSeconds.of(pause.seconds_left - 1).map(left => Pause { ..pause, seconds_left: left })
 }
