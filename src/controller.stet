@@ -108,6 +108,9 @@ fn Controller.save_changes(edit self) {
 }
 
 fn Controller.save(edit self) -> Bool {
+  // The proofs in lifetime.stet take a false result to mean that the memory failed.
+  claim Memory.save.calls.size == 1 and result == (Memory.save returned :saved)
+
   record = @record()
   is_saved = Memory.save(record) is :saved
   @last_saved = if is_saved { record } else { none }

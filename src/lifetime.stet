@@ -6,8 +6,9 @@
 // too, since it leaves the same state as a tick whose save fails, followed by a reset.
 import ./controller { Controller }
 import ./hardware { Drive, Float, Speed }
-import ./interlock { Sensed }
+import ./interlock { Sensed, is_under }
 import ./panel { Event, Panel }
+import ./reason { Reason }
 import ./record { Memory, Record, Stored }
 import ./starts { Starts }
 
@@ -21,6 +22,11 @@ type Board {
   next_save: SaveFate = :works,
   later_saves: SaveFate = :works,
   is_powered: Bool = false,
+
+  // What the panel showed.
+  stop: Reason? = none,
+  rest_seconds: Int = 0,
+  is_start_unsaved: Bool = false,
 }
 
 Board is Drive {
@@ -33,7 +39,11 @@ Board is Float {
 }
 
 Board is Panel {
-  fn show(self, _event: Event) {}
+  fn show(edit self, event: Event) {
+    if event is :stopped(run) { @stop = run.reason }
+    if event is :start_not_saved { @is_start_unsaved = true }
+    if event is :resting(seconds) { @rest_seconds = seconds }
+  }
 }
 
 Board is Memory {
@@ -60,6 +70,19 @@ spec fn is_cautious(remembered: Starts, starts: [Int], now: Int) -> Bool {
   }
 }
 
+// None of the ages is less than the time since that start, or since the setback if that was later.
+spec fn is_prompt(remembered: Starts, starts: [Int], now: Int, setback: Int) -> Bool {
+  every back in 0..6 {
+    since = if back < starts.size { max(starts[starts.size - 1 - back], setback) } else { setback }
+    remembered.ages[back] >= min(now - since, 3601)
+  }
+}
+
+// This is true of a second in which the controller didn't try to save, too.
+spec fn no_save_failed() -> Bool {
+  every Controller.save returned is_saved { is_saved }
+}
+
 pub type Lifetime {
   controller: Controller,
   stored: Stored,
@@ -71,11 +94,23 @@ pub type Lifetime {
 
   // The latest second at which the motor had power, or wasn't seen to be still.
   last_moving: Int,
+
+  // The latest reset, or start that couldn't be saved. The controller errs toward waiting after
+  // one.
+  last_setback: Int,
+
+  // The reason that the panel gave for the latest stop, and when the rest that it showed is over.
+  last_stop: Reason?,
+  rest_end: Int,
 }
   // **No hour has more than six starts.**
   claim every at in 6..@starts.size { @starts[at] - @starts[at - 6] > 3600 }
 
-  // The rest are what the proofs have to know between one second and the next.
+  // **The pump stays off for the whole of a rest, which is never over six hours.**
+  claim if @now < @rest_end { not @is_powered }
+  claim @rest_end <= @now + 6 * 3600
+
+  // The others are what the proofs have to know between one second and the next.
   claim every at in 1..@starts.size { @starts[at - 1] <= @starts[at] }
   claim every start in @starts { start <= @now }
   claim is_cautious(@controller.interlock.starts, @starts, @now)
@@ -86,7 +121,13 @@ pub type Lifetime {
   }
 
   claim @is_powered == (@controller.interlock.speed is not none)
+  claim @controller.pilot.speed() == @controller.interlock.speed
+  claim @controller.pilot.knowledge.rest.seconds_left() == max(@rest_end - @now, 0)
+  claim @last_setback <= @now
+  claim is_prompt(@controller.interlock.starts, @starts, @now, @last_setback)
   claim @controller.interlock.still_readings <= @now - @last_moving
+  claim @controller.interlock.still_readings >= min(@now - max(@last_moving, @last_setback), 121)
+  claim if @is_powered { @last_moving == @now }
   claim if @is_powered {
     @starts.last() is some(start) and @controller.interlock.ramp_left <= max(start + 3 - @now, 0)
   }
@@ -106,6 +147,9 @@ pub fn Lifetime.new() -> Lifetime {
     starts: [],
     is_powered: false,
     last_moving: 0,
+    last_setback: 0,
+    last_stop: none,
+    rest_end: 0,
   }
 }
 
@@ -128,18 +172,67 @@ pub fn Lifetime.pass_second(
       and (motor.hertz >= 30 or (@starts.last() is some(start) and @now - start < 3))
   }
 
+  // **Air earns a rest of at least 20 minutes, and low water at least 10.**
+  spec was_powered = old @is_powered
+  claim if was_powered and sensed.reading is some(motor) and motor.hertz >= 30 {
+    if is_under(60, motor, 800) { @last_stop == :air and @rest_end >= @now + 20 * 60 }
+  }
+
+  claim if was_powered and not @is_powered {
+    match @last_stop {
+      some(:air) => @rest_end >= @now + 20 * 60
+      some(:low_water) => @rest_end >= @now + 10 * 60
+      some(:closed_valve | :odd_load | :too_slow) => @now < @rest_end <= @now + 80 * 60
+      some(:tank_full | :no_answer) => @rest_end == old @rest_end
+      some(:switched_off) | none => false
+    }
+  }
+
+  // Nothing but a stop begins a rest, or changes one.
+  claim if @is_powered or not was_powered { @rest_end == old @rest_end }
+
+  // **The pump starts in the first second that no rule forbids it.** In the hour after a setback,
+  // that's by the controller's own counts, which may be behind the true ones.
+  spec is_ready = not sensed.is_tank_full and sensed.reading?.hertz == 0
+  spec earlier = old @starts
+  claim if is_ready and no_save_failed() and @now >= @rest_end and @now - old @last_moving > 120 {
+    if earlier.size < 6 or @now - earlier[earlier.size - 6] > 3600 {
+      @is_powered or @now - old @last_setback <= 3600
+    }
+  }
+
+  claim if no_save_failed() { @last_setback == old @last_setback }
+
+  spec counts = old @controller.interlock
+  claim if is_ready and no_save_failed() and @now >= @rest_end and not was_powered {
+    if counts.still_readings >= 120 and counts.starts.ages[5] >= 3600 { @is_powered }
+  }
+
+  // **A pump that's lifting water goes on until the tank is full or the water is low,** unless its
+  // survey makes no sense.
+  claim if old @controller.interlock.speed is some(speed)
+      and sensed.reading is some(motor)
+      and not sensed.is_tank_full {
+    if motor.hertz == speed.hertz and not is_under(125, motor, (old @controller.pilot).shutoff()) {
+      @is_powered or @last_stop is some(:low_water | :odd_load)
+    }
+  }
+
   var board = Board { sensed, stored: @stored, next_save: first_save, later_saves }
   with Drive, Float, Memory, Panel = edit board { @controller.tick() }
 
   @now += 1
   @stored = board.stored
   if board.is_powered and not @is_powered { @starts.push(@now) }
+  if @is_powered or board.is_powered or sensed.reading?.hertz != 0 { @last_moving = @now }
   @is_powered = board.is_powered
-  if @is_powered or sensed.reading?.hertz != 0 { @last_moving = @now }
+  if board.is_start_unsaved { @last_setback = @now }
+  if board.stop is some(reason) { @last_stop = reason }
+  if board.rest_seconds > 0 { @rest_end = @now + board.rest_seconds }
 }
 
 pub fn Lifetime.switch_off(edit self, save: SaveFate) {
-  claim @starts == old @starts and not @is_powered
+  claim @starts == old @starts and @rest_end == old @rest_end and not @is_powered
 
   var board = Board { sensed: unplugged, stored: @stored, next_save: save, is_powered: true }
   with Drive, Memory, Panel = edit board { @controller.switch_off() }
@@ -156,4 +249,6 @@ pub fn Lifetime.reset(edit self, seconds_off: Size, is_record_damaged: Bool) {
   @now += seconds_off
   @is_powered = false
   @last_moving = @now
+  @last_setback = @now
+  @rest_end = @now + (@controller.pilot.knowledge.rest.pause?.seconds_left else 0)
 }

@@ -20,3 +20,18 @@ test "a lifetime sees the controller's starts, right up to the limit" {
 test "there's no start without a save that's known to have worked" {
   expect starts_when_reset_at_once(each(:fails_unwritten, :fails_written, :fails_damaged)) == []
 }
+
+const dry = Sensed { is_tank_full: false, reading: Reading { hertz: 50, watts: 360 } }
+
+fn Lifetime.wait_for_start(edit self) {
+  while not @is_powered { @pass_second(still, :works, :works) }
+}
+
+test "a lifetime sees a stop for air, and the pump goes back to work when the rest ends" {
+  var lifetime = Lifetime.new()
+  lifetime.wait_for_start()
+  lifetime.pass_second(dry, :works, :works)
+  expect lifetime.last_stop == :air and lifetime.rest_end == 122 + 3600
+  lifetime.wait_for_start()
+  expect lifetime.starts == [121, 122 + 3600]
+}

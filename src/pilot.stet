@@ -59,13 +59,13 @@ fn Pilot.starting_speed(self) -> Speed {
   if @trusted_curve() is none { :hz50 } else { :hz45 }
 }
 
-pub spec fn Pilot.is_running(self) -> Bool { @run is not none }
+pub spec fn Pilot.speed(self) -> Speed? { @run?.speed }
 
 // Call this once a second.
 pub fn Pilot.wish(edit self, reading: Reading?) -> Wish {
   // With the pump off, it asks to run as soon as the rest is over, and no sooner.
   claim @knowledge.rest.seconds_left() == max(old @knowledge.rest.seconds_left() - 1, 0)
-  claim if not @is_running() { (result is :run(_)) == (@knowledge.rest.seconds_left() == 0) }
+  claim if @speed() is none { (result is :run(_)) == (@knowledge.rest.seconds_left() == 0) }
 
   // It never goes on once it has measured the water at 56 m or deeper.
   claim if @progress.depth != old @progress.depth and @progress.depth is some(depth) {
