@@ -28,7 +28,9 @@
 - The controller has no calendar clock. Time without power doesn't count toward a rest or the start
   limit, and a reset loses up to 15 minutes of those, and of the water total. A run that a reset or
   a power cut ends isn't counted among the stops.
-- A start that can't be saved doesn't happen.
+- A start that can't be saved doesn't happen. A rest is saved as the pump stops, and if that fails,
+  it's tried again every second. Only a reset before it has been saved, or a damaged record, can
+  cut a rest short.
 - A damaged record is reported and replaced. Its learning is lost, and the pump stays off for an
   hour.
 - A low well rests for at least 10 minutes. After air, the rest is twice as long as for a low well.

@@ -15,7 +15,9 @@ const longest_checkpoint_gap = 15 * 60
 pub type Controller {
   pub readonly interlock: Interlock,
   pub readonly pilot: Pilot,
-  last_saved: Record? = none,
+
+  // What the memory is known to hold. It's none after a save that failed.
+  pub readonly last_saved: Record? = none,
   seconds_awake: Int = 0,
   next_checkpoint: Int = first_checkpoint,
   was_held: Bool = false,
@@ -65,6 +67,7 @@ pub fn Controller.tick(edit self) {
   Drive.command(@interlock.speed)
   @note(change)
   if @pilot.knowledge.curve != known_curve { @save_changes() }
+  @retry_saving_rest()
   @checkpoint()
 }
 
@@ -85,7 +88,7 @@ fn Controller.note(edit self, change: Change) {
     :started => @pilot.note_start()
     :stopped(reason) => {
       @pilot.note_stop(reason)
-      @save_changes()
+      _ = @save()
     }
     :held_by_start_limit => if not @was_held {
       Panel.show(:held_by_start_limit(@interlock.starts.seconds_until_allowed()))
@@ -95,6 +98,12 @@ fn Controller.note(edit self, change: Change) {
   @was_held = change is :held_by_start_limit
 }
 
+// If a rest isn't in the record, a reset could restart the pump on a well that has just drawn air.
+// So a save that failed during one is tried again every second.
+fn Controller.retry_saving_rest(edit self) {
+  if @last_saved is none and @pilot.knowledge.rest.pause is not none { _ = @save() }
+}
+
 fn Controller.checkpoint(edit self) {
   @seconds_awake += 1
   if @seconds_awake < @next_checkpoint { return }
@@ -102,7 +111,7 @@ fn Controller.checkpoint(edit self) {
   @save_changes()
 }
 
-// No rule depends on this save, so if it fails, it's just tried again at the next checkpoint.
+// If this save fails outside a rest, it's just tried again at the next checkpoint.
 fn Controller.save_changes(edit self) {
   if @last_saved != @record() { _ = @save() }
 }

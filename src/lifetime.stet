@@ -78,6 +78,11 @@ spec fn is_prompt(remembered: Starts, starts: [Int], now: Int, setback: Int) -> 
   }
 }
 
+// Whether a controller that boots from this would rest for at least this many seconds.
+spec fn holds_rest(stored: Stored, seconds: Int) -> Bool {
+  stored is :found(saved) and saved.knowledge.rest.seconds_left() >= seconds
+}
+
 // This is true of a second in which the controller didn't try to save, too.
 spec fn no_save_failed() -> Bool {
   every Controller.save returned is_saved { is_saved }
@@ -123,6 +128,10 @@ pub type Lifetime {
   claim @is_powered == (@controller.interlock.speed is not none)
   claim @controller.pilot.speed() == @controller.interlock.speed
   claim @controller.pilot.knowledge.rest.seconds_left() == max(@rest_end - @now, 0)
+  claim if @now < @rest_end and @controller.last_saved is not none {
+    holds_rest(@stored, @rest_end - @now)
+  }
+
   claim @last_setback <= @now
   claim is_prompt(@controller.interlock.starts, @starts, @now, @last_setback)
   claim @controller.interlock.still_readings <= @now - @last_moving
@@ -191,6 +200,13 @@ pub fn Lifetime.pass_second(
   // Nothing but a stop begins a rest, or changes one.
   claim if @is_powered or not was_powered { @rest_end == old @rest_end }
 
+  // **A rest is in the record from the second of the stop,** or as soon as the memory works. Only
+  // damage takes it out again.
+  claim if @now < @rest_end and no_save_failed() { holds_rest(@stored, @rest_end - @now) }
+  claim if @now < old @rest_end and holds_rest(old @stored, old @rest_end - old @now) {
+    holds_rest(@stored, @rest_end - @now) or @stored is :damaged
+  }
+
   // **The pump starts in the first second that no rule forbids it.** In the hour after a setback,
   // that's by the controller's own counts, which may be behind the true ones.
   spec is_ready = not sensed.is_tank_full and sensed.reading?.hertz == 0
@@ -233,6 +249,7 @@ pub fn Lifetime.pass_second(
 
 pub fn Lifetime.switch_off(edit self, save: SaveFate) {
   claim @starts == old @starts and @rest_end == old @rest_end and not @is_powered
+  claim if @now < @rest_end and no_save_failed() { holds_rest(@stored, @rest_end - @now) }
 
   var board = Board { sensed: unplugged, stored: @stored, next_save: save, is_powered: true }
   with Drive, Memory, Panel = edit board { @controller.switch_off() }
@@ -243,6 +260,10 @@ pub fn Lifetime.switch_off(edit self, save: SaveFate) {
 // The controller is off for any time, and boots from its record, which may be damaged meanwhile.
 pub fn Lifetime.reset(edit self, seconds_off: Size, is_record_damaged: Bool) {
   claim @starts == old @starts
+
+  // **A reset doesn't shorten a rest that's in the record,** and the time without power is added.
+  spec left = old @rest_end - old @now
+  claim if holds_rest(old @stored, left) and not is_record_damaged { @rest_end - @now >= left }
 
   if is_record_damaged { @stored = :damaged }
   @controller = boot(@stored)

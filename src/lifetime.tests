@@ -35,3 +35,24 @@ test "a lifetime sees a stop for air, and the pump goes back to work when the re
   lifetime.wait_for_start()
   expect lifetime.starts == [121, 122 + 3600]
 }
+
+test "a rest outlasts a reset that comes just after the stop" {
+  var lifetime = Lifetime.new()
+  lifetime.wait_for_start()
+  lifetime.pass_second(dry, :works, :works)
+  lifetime.reset(0, is_record_damaged: false)
+  lifetime.wait_for_start()
+  expect lifetime.starts == [121, 122 + 3600]
+}
+
+test "if the save at a stop fails, the rest is saved in the first second that the memory works" {
+  var lifetime = Lifetime.new()
+  lifetime.wait_for_start()
+  fate = each(SaveFate.fails_unwritten, SaveFate.fails_damaged)
+  lifetime.pass_second(dry, fate, fate)
+  for _ in 0..5 { lifetime.pass_second(still, fate, fate) }
+  lifetime.pass_second(still, :works, :works)
+  lifetime.reset(0, is_record_damaged: false)
+  lifetime.wait_for_start()
+  expect lifetime.starts == [121, 122 + 3600]
+}
