@@ -268,6 +268,84 @@ test "with nothing wrong, a well never runs dry, and only a full tank or low wat
   expect outcome.stops().all(stop => stop.1 is :tank_full | :low_water)
 }
 
+type Second = Int where 0 <= it < 6 * 3600
+type Hours = Int where 0 <= it <= 6
+data Mishap { kind: Kind, start: Second, length: Second }
+type Mishaps = List<Mishap> where it.size <= 12
+type Resets = List<Second> where it.size <= 24
+
+fn Setup.add_mishaps(edit self, mishaps: [Mishap], resets: [Second]) {
+  for second in resets { @resets.push(1s * second) }
+  for mishap in mishaps {
+    @faults.push(Fault { kind: mishap.kind, start: 1s * mishap.start, length: 1s * mishap.length })
+  }
+}
+
+// The most runs in a row that were stopped or reset before they had lasted two minutes, not
+// counting those that found the water low.
+fn Outcome.most_runs_cut_short(self) -> Int {
+  var most = 0, in_a_row = 0, start: Duration? = none
+  for entry in @entries {
+    if entry.event is :started { start = entry.time }
+    if entry.event is not :stopped(_) | :reset { continue }
+    began = start.take() else continue
+    is_low = entry.event is :stopped(run) and run.reason is :low_water
+    in_a_row = if is_low or entry.time - began > 2m { 0 } else { in_a_row + 1 }
+    most = max(most, in_a_row)
+  }
+
+  most
+}
+
+test "through resets and faults, on any old record, a healthy well is rested before it runs dry" (
+  village: Village,
+  water_table: HealthyMetres,
+  earlier: (Village, Metres, Hours),
+  mishaps: Mishaps,
+  resets: Resets,
+) {
+  set_time_limit(120s)
+  (earlier_village, earlier_table, hours) = earlier
+  earlier_setup = Village { ..earlier_village, load: village.load }.setup(earlier_table)
+  learned = run_site(earlier_setup, 1h * hours + 5m).record
+
+  // A healthy well's water table stays within 52 m, even in a dry season.
+  var setup = village.setup(water_table)
+  mild = mishaps.filter(
+    mishap => mishap.kind is not :drought and (mishap.kind is not :dry_season or water_table <= 44)
+  )
+  setup.add_mishaps(mild, resets)
+
+  // Three runs in a row that are cut short can use up the room below the rest mark.
+  outcome = run_site(setup, 24h, stored: :found(learned))
+  expect outcome.site.seconds_dry == 0 or outcome.most_runs_cut_short() >= 3
+}
+
+test "when every run is cut short, the well does run dry, and the stop for air saves the pump" {
+  resets: List<Offset> = List.filled_by(100, i => 200s * (i + 1))
+  outcome = run_site(Setup { ..thirsty, water_table: 55.0, half_life: 12h, resets }, 3h)
+  expect outcome.most_runs_cut_short() >= 3 and outcome.site.seconds_dry == 1
+  expect outcome.stops().map(stop => stop.1) == [:air]
+}
+
+test "whatever went wrong, the village gets water again once it's over" (
+  village: Village,
+  water_table: HealthyMetres,
+  mishaps: Mishaps,
+  resets: Resets,
+) {
+  set_time_limit(120s)
+
+  // The mishaps are over in 12 hours, and the well recovers from a drought in the next 12.
+  var setup = Setup { ..village.setup(water_table), tank_litres: 1.0e9 }
+  setup.half_life = min(setup.half_life, 2h)
+  setup.add_mishaps(mishaps, resets)
+  before = run_site(setup, 24h).site.litres_delivered
+  outcome = run_site(setup, 32h)
+  expect outcome.site.litres_delivered > before + 200.0
+  expect outcome.stops().all(stop => stop.0 < 24h or stop.1 is :low_water)
+}
+
 test "an ordinary village gets all the water that it wants for three days" {
   expect run_site(Setup {}, 72h).site.tank.litres_short == 0.0
 }
