@@ -38,8 +38,8 @@
   hold its speed, 5.
 - If the float rises in the same second as another reason to stop, the other is the one that's
   reported, so that its rest isn't skipped.
-- Each run in a row that finds no water doubles the next rest, up to 8 times. No rest is over
-  6 hours.
+- Each run in a row that finds no water doubles the next rest, up to 8 times. Once it's 8, a low
+  well rests for at least 4 hours, in case the fit is wrong. No rest is over 6 hours.
 - The half-life is taken to be 30 minutes until it has been fitted. After 19 short rests in a row,
   one lasts three half-lives, to find the water table.
 - The survey is repeated every 50 runs, on the second run after a reset, and after air, a closed

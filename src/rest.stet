@@ -6,6 +6,10 @@ import ./refill { Refill }
 const shortest_refill = 10 * 60
 const longest_rest = 6 * 3600
 
+// Each try draws about 60 L before it knows the depth. If the longest doubling comes and the water
+// is still low, the fit may be wrong, so the rest is long enough for a slow well to make that up.
+const rest_when_still_low = 4 * 3600
+
 type RestSeconds = Int where 1 <= it <= longest_rest
 type Doublings = Int where 0 <= it <= 3
 
@@ -53,7 +57,8 @@ pub fn Rest.begin(edit self, reason: Reason, refill: Refill, was_useful: Bool) {
 
   if was_useful { @doublings = 0 }
   usual = usual_seconds(reason, refill) else return
-  @pause = Pause { reason, seconds_left: min(usual << @doublings, longest_rest) }
+  least = if reason is :low_water and @doublings == 3 { rest_when_still_low } else { 1 }
+  @pause = Pause { reason, seconds_left: (usual << @doublings).clamp(least, longest_rest) }
   @doublings = min(@doublings + 1, 3)
 }
 

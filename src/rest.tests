@@ -30,6 +30,15 @@ test "a low well rests for one half-life, from ten minutes to six hours" {
   expect minutes_of_rest(edit rest, :low_water, refilled_in(half_life, 1), true) == minutes
 }
 
+test "a well that stays low gets four hours, however quick it's thought to be" {
+  var rest = Rest.new(), minutes = List<Int>()
+  for was_useful in [true, false, false, false, false, true] {
+    minutes.push(minutes_of_rest(edit rest, :low_water, refilled_in(60, 1), was_useful))
+  }
+
+  expect minutes == [10, 20, 40, 240, 240, 10]
+}
+
 test "after 19 short rests comes one that's three times as long" {
   (count, minutes) = each((18, 32), (19, 96))
   var rest = Rest.new()

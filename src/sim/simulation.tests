@@ -156,6 +156,13 @@ test "a record from a motor with a different load is soon corrected" {
   expect outcome.site.litres_delivered > 5000.0
 }
 
+test "a well that has become far slower than its fit isn't drawn down a little at a time" {
+  quick = Setup { water_table: 54.0, half_life: 5m, tank_litres: 500.0, daily_demand: 60_000.0 }
+  learned = run_site(quick, 24h).record
+  slow = Setup { water_table: each(53.0, 55.0), half_life: 12h }
+  expect run_site(slow, 48h, stored: :found(learned)).site.seconds_dry == 0
+}
+
 test "a reset just after a survey doesn't lose it" {
   expect run_site(Setup { ..ample, resets: [4m + 1s] }, 15m).surveys() == 1
 }
