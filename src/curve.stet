@@ -40,6 +40,13 @@ pub fn Curve.agrees_with(self, other: Curve) -> Bool {
   50 * (@shutoff - other.shutoff).abs() <= @shutoff
 }
 
+// Whether this power at the slowest speed is within 1% of the normal. A motor that's 1% heavier
+// makes the water seem about a metre and a half higher than it is.
+pub fn Curve.is_same_motor(self, slowest_power: Deciwatts) -> Bool {
+  normal = @normal[Int(Speed.hz30)]
+  100 * (slowest_power - normal).abs() <= normal
+}
+
 // The water's depth, judged by how far the power has sagged from the normal at this speed. Going by
 // the change cancels most of the difference between this pump and its data sheet.
 pub fn Curve.depth_at(self, speed: Speed, power: Deciwatts) -> Depth {

@@ -26,6 +26,9 @@ pub type Pilot {
   // These aren't saved, since after a reset there's no telling how long the pump has been off.
   depth_at_stop: Depth? = none,
   seconds_off: Size = 0,
+
+  // Whether the curve has been compared with the motor since the last reset.
+  is_motor_checked: Bool = false,
 }
 
 // What the pilot has found out in the current run.
@@ -39,7 +42,8 @@ data Progress {
 }
 
 // The pump may have been repaired or replaced while the controller was off, so the saved curve is
-// only trusted for one more run. A second would fit the refill to depths that may be wrong.
+// checked, and only trusted for one more run. A second would fit the refill to depths that may be
+// a little wrong.
 pub fn Pilot.new(saved: Knowledge) -> Pilot {
   runs_until_survey = min(saved.runs_until_survey, 1)
   Pilot { knowledge: Knowledge { ..saved, runs_until_survey } }
@@ -123,13 +127,25 @@ fn Pilot.judge_check_valve(edit self, had_drained: Bool) {
 
 fn Pilot.steer(edit self, speed: Speed, power: Deciwatts) -> Wish {
   trusted = @trusted_curve() else return @continue_survey(speed, power)
+  if speed is :hz30 { return @check_motor(trusted, power) }
+
   depth = trusted.depth_at(speed, power)
   if @depth_at_stop.take() is some(from) {
     recovery = Recovery { from, to: depth, seconds: @seconds_off }
     Panel.show(:fitted(@knowledge.refill.learn(recovery, trusted.depth)))
   }
 
-  @follow_depth(depth)
+  // The depth comes before the check, so that a well that's already low isn't drawn on any longer.
+  wish = @follow_depth(depth)
+  if wish is :run(_) and not @is_motor_checked { :run(:hz30) } else { wish }
+}
+
+// A heavier motor looks like higher water, and would run the well dry. The slowest speed lifts no
+// water, so it tells the two apart. If the motor has changed, the run goes on as a survey.
+fn Pilot.check_motor(edit self, saved: Curve, power: Deciwatts) -> Wish {
+  @is_motor_checked = true
+  if not saved.is_same_motor(power) { @knowledge.runs_until_survey = 0 }
+  :run(@starting_speed())
 }
 
 fn Pilot.follow_depth(edit self, depth: Depth) -> Wish {
@@ -155,6 +171,7 @@ fn Pilot.continue_survey(edit self, speed: Speed, power: Deciwatts) -> Wish {
       }
 
       @knowledge.curve = learned
+      @is_motor_checked = true
       @knowledge.runs_until_survey = runs_per_survey
       Panel.show(:surveyed(learned))
       @follow_depth(learned.depth)

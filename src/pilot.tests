@@ -56,3 +56,22 @@ test "low water calls for a survey only if the run never found it any higher" {
   expect pilot.pump_for(1m, 57.0) == :stop(:low_water)
   expect pilot.trusted_curve() is none
 }
+
+test "after a reset, it checks the motor at 30 Hz, and surveys at once if that's over 1% out" {
+  (load, is_same) = each((0.98, false), (0.995, true), (1.005, true), (1.02, false))
+  var pilot = Pilot.new(surveyed().knowledge)
+  pilot.start()
+  expect pilot.pump_for(56s, 40.0, load) == :run(:hz30)
+  expect pilot.pump_for(16s, 40.0, load) == :run(if is_same { :hz45 } else { :hz50 })
+  expect (pilot.trusted_curve() is not none) == is_same
+
+  // Either way, it's soon at full speed with a curve that it trusts, and stays there.
+  expect pilot.pump_for(80s, 40.0, load) == :run(:hz50) and pilot.trusted_curve() is not none
+  for _ in 0..10 { expect pilot.pump_for(16s, 40.0, load) == :run(:hz50) }
+}
+
+test "after a reset, a well that's already low is rested without waiting for that check" {
+  var pilot = Pilot.new(surveyed().knowledge)
+  pilot.start()
+  expect pilot.pump_for(56s, 57.0) == :stop(:low_water)
+}

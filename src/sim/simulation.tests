@@ -151,9 +151,15 @@ test "a record from a motor with a different load is soon corrected" {
   (before, after) = each((0.85, 1.15), (1.15, 0.85), (1.0, 0.93))
   learned = run_site(Setup { ..thirsty, load: before }, 5m).record
   outcome = run_site(Setup { ..thirsty, load: after }, 6h, stored: :found(learned))
-  expect outcome.surveys() == 1 and outcome.site.seconds_dry <= 1
+  expect outcome.surveys() == 1 and outcome.site.seconds_dry == 0
   expect outcome.stops().last()?.1 == :low_water
   expect outcome.site.litres_delivered > 5000.0
+}
+
+test "a motor that has become even a little heavier doesn't run the well dry" (seed: Int) {
+  learned = run_site(Setup { ..thirsty, seed }, 5m).record
+  setup = Setup { ..thirsty, load: each(1.01, 1.02, 1.03, 1.05), seed }
+  expect run_site(setup, 2h, stored: :found(learned)).site.well.deepest < 59.0
 }
 
 test "a well that has become far slower than its fit isn't drawn down a little at a time" {
@@ -313,8 +319,7 @@ test "through resets and faults, on any old record, a healthy well is rested bef
 ) {
   set_time_limit(120s)
   (earlier_village, earlier_table, hours) = earlier
-  earlier_setup = Village { ..earlier_village, load: village.load }.setup(earlier_table)
-  learned = run_site(earlier_setup, 1h * hours + 5m).record
+  learned = run_site(earlier_village.setup(earlier_table), 1h * hours + 5m).record
 
   // A healthy well's water table stays within 52 m, even in a dry season.
   var setup = village.setup(water_table)
