@@ -56,3 +56,19 @@ test "if the save at a stop fails, the rest is saved in the first second that th
   lifetime.wait_for_start()
   expect lifetime.starts == [121, 122 + 3600]
 }
+
+test "however long the controller has been up, a reset adds at most 15 minutes to a rest" {
+  var lifetime = Lifetime.new()
+  full = Sensed { ..still, is_tank_full: true }
+  for _ in 0..each(0, 20_000) { lifetime.pass_second(full, :works, :works) }
+  lifetime.wait_for_start()
+  lifetime.pass_second(dry, :works, :works)
+
+  end = lifetime.rest_end
+  while lifetime.now < end {
+    lifetime.pass_second(full, :works, :works)
+    var rebooted = copy lifetime
+    rebooted.reset(0, is_record_damaged: false)
+    expect end <= rebooted.rest_end <= end + 15 * 60
+  }
+}

@@ -96,6 +96,15 @@ test "show prints the record as the last run left it" with scenarios {
   })
 }
 
+test "a rest goes on in the next run, from where the last one left it" with scenarios {
+  with_tool(() => {
+    lines = printed_by("run well --for 10m --water-table 65")
+    expect lines[1] == "day 1 00:02:02  stopped: the pump is drawing air (0 L in 2 s)"
+    expect printed_by("show well").has("  resting       52 min 3 s more: the pump is drawing air")
+    expect printed_by("run well --for 1h")[0] == "day 1 00:52:02  started"
+  })
+}
+
 test "show says when there's no record, or a damaged one" with scenarios {
   with_tool(() => {
     expect run_command("show well")

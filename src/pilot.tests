@@ -75,3 +75,50 @@ test "after a reset, a well that's already low is rested without waiting for tha
   pilot.start()
   expect pilot.pump_for(56s, 57.0) == :stop(:low_water)
 }
+
+test "it slows at 48 m, doesn't speed up again in that run, and rests at 56 m" {
+  var pilot = surveyed()
+  expect pilot.pump_for(32s, 47.7) == :run(:hz50)
+  expect pilot.pump_for(32s, 48.3) == :run(:hz45)
+  expect pilot.pump_for(32s, 44.0) == :run(:hz45)
+  expect pilot.pump_for(32s, 55.7) == :run(:hz45)
+  expect pilot.pump_for(16s, 56.3) == :stop(:low_water)
+
+  pilot.start()
+  expect pilot.pump_for(56s, 44.0) == :run(:hz50)
+}
+
+// Ends the run, and starts another after this long.
+fn Pilot.restart(edit self, reason: Reason, time_off: Duration = 1h) {
+  @note_stop(reason)
+  for _ in 0..time_off.seconds() { _ = @wish(Reading { hertz: 0, watts: 0 }) }
+  @start()
+}
+
+test "a survey keeps the refill's fit only if the motor is within 2% of the last" {
+  (load, is_kept) = each((0.97, false), (0.99, true), (1.01, true), (1.03, false))
+  var pilot = surveyed()
+  pilot.restart(:tank_full)
+  _ = pilot.pump_for(56s, 40.0)
+  fit = pilot.knowledge.refill.fit else panic("nothing was fitted")
+
+  // Nor is anything fitted to the depths on either side of the survey.
+  pilot.restart(:closed_valve)
+  expect pilot.pump_for(3m, 42.0, load) == :run(:hz50)
+  expect pilot.knowledge.refill.fit == if is_kept { fit } else { none }
+}
+
+test "a full pipe clears a leak's warning only after ten minutes off" {
+  (time_off, is_cleared) = each((9m + 58s, false), (10m, true))
+  var pilot = surveyed()
+  pilot.knowledge.is_check_valve_leaking = true
+  pilot.restart(:tank_full, time_off)
+  _ = pilot.pump_for(56s, 40.0)
+  expect pilot.knowledge.is_check_valve_leaking == not is_cleared
+}
+
+test "each stop is counted under its reason" {
+  var pilot = surveyed()
+  for reason in [Reason.tank_full, :air, :tank_full] { pilot.restart(reason) }
+  expect pilot.knowledge.stops == [2, 0, 1, 0, 0, 0, 0, 0]
+}
