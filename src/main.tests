@@ -31,6 +31,21 @@ test "a setting that's out of range is refused" with scenarios {
   })
 }
 
+test "each setting reaches the simulated site" with scenarios {
+  with_tool(() => {
+    (option, line) = each(
+      ("--load 115", "  normal power  "),
+      ("--seed 2", "  normal power  "),
+      ("--refill 5m", "  lowest water  "),
+      ("--demand 900000", "  demand unmet  "),
+    )
+
+    usual = printed_by("run usual --for 6h -q").filter(each => each.starts_with(line))
+    changed = printed_by("run changed --for 6h -q {option}").filter(each => each.starts_with(line))
+    expect usual.size == 1 and changed.size == 1 and changed != usual
+  })
+}
+
 test "starts are counted from one run to the next" with scenarios {
   with_tool(() => {
     for _ in 0..6 {
@@ -100,6 +115,7 @@ test "a rest goes on in the next run, from where the last one left it" with scen
   with_tool(() => {
     lines = printed_by("run well --for 10m --water-table 65")
     expect lines[1] == "day 1 00:02:02  stopped: the pump is drawing air (0 L in 2 s)"
+    expect lines.has("  ran dry for   2 s")
     expect printed_by("show well").has("  resting       52 min 3 s more: the pump is drawing air")
     expect printed_by("run well --for 1h")[0] == "day 1 00:52:02  started"
   })

@@ -122,3 +122,21 @@ test "each stop is counted under its reason" {
   for reason in [Reason.tank_full, :air, :tank_full] { pilot.restart(reason) }
   expect pilot.knowledge.stops == [2, 0, 1, 0, 0, 0, 0, 0]
 }
+
+test "a curve lasts for 50 runs however they end, or for one after a reset" {
+  (is_reset, runs) = each((false, 50), (true, 1))
+  reason = each(Reason.tank_full, Reason.low_water)
+  var pilot = surveyed()
+  if is_reset {
+    pilot = Pilot.new(pilot.knowledge)
+    pilot.start()
+  }
+
+  for _ in 0..runs {
+    expect pilot.trusted_curve() is not none
+    expect pilot.pump_for(2m, 40.0) == :run(:hz50)
+    pilot.restart(reason)
+  }
+
+  expect pilot.trusted_curve() is none
+}

@@ -30,6 +30,12 @@ test "a low well rests for one half-life, from ten minutes to six hours" {
   expect minutes_of_rest(edit rest, :low_water, refilled_in(half_life, 1), true) == minutes
 }
 
+test "air earns twice the rest that low water does, up to six hours" {
+  (half_life, minutes) = each((60, 20), (1920, 64), (50_000, 360))
+  var rest = Rest.new()
+  expect minutes_of_rest(edit rest, :air, refilled_in(half_life, 1), true) == minutes
+}
+
 test "a well that stays low gets four hours, however quick it's thought to be" {
   var rest = Rest.new(), minutes = List<Int>()
   for was_useful in [true, false, false, false, false, true] {

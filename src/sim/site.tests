@@ -1,3 +1,6 @@
+import sim
+import tasks
+
 fn Site.run_for(edit self, speed: Speed?, seconds: Int) {
   for _ in 0..seconds {
     @commanded = speed
@@ -77,4 +80,24 @@ test "a leak drains the pipe, which the pump then refills at a higher load" {
   expect site.watts > 1580 and site.litres_delivered == 0.0
   site.run_for(:hz50, 30)
   expect site.watts < 1450 and site.litres_delivered > 0.0
+}
+
+// Whether the site panics in two minutes at full speed.
+fn is_refused(setup: Setup) -> Bool {
+  tasks.isolated(() => {
+    var site = Site.new(setup)
+    site.run_for(:hz50, 120)
+    false
+  }) catch _ {
+    true
+  }
+}
+
+// Every simulation relies on these panics.
+test "the site tells its referee of dry running, a full tank and a slow motor" {
+  sim.allow_panics(3)
+  expect not is_refused(no_demand)
+  expect is_refused(Setup { ..no_demand, water_table: 65.0 })
+  expect is_refused(Setup { ..no_demand, tank_litres: 100.0 })
+  expect is_refused(Setup { ..no_demand, faults: [Fault { kind: :weak_supply, start: 0s }] })
 }
