@@ -16,7 +16,7 @@ pub type Controller {
   pub readonly interlock: Interlock,
   pub readonly pilot: Pilot,
 
-  // What the memory is known to hold. It's none after a save that failed.
+  // What the memory is known to hold. It's none until a save works, and after one that fails.
   pub readonly last_saved: Record? = none,
   seconds_awake: Int = 0,
   next_checkpoint: Int = first_checkpoint,
@@ -39,6 +39,7 @@ pub fn Controller.boot() -> Controller {
 // Call this once a second.
 pub fn Controller.tick(edit self) {
   claim Drive.command.calls.size == 1
+  claim Drive.command(@interlock.speed) called
 
   // The motor is only told to run if the float has just said that the tank isn't full.
   claim before Drive.command(speed) { speed is none or last Float.is_tank_full returned false }

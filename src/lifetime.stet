@@ -181,6 +181,15 @@ pub fn Lifetime.pass_second(
       and (motor.hertz >= 30 or (@starts.last() is some(start) and @now - start < 3))
   }
 
+  // **Nor does one that gets there, and falls back.**
+  claim if old @is_powered and sensed.reading is some(motor) {
+    if motor.hertz >= 30 {
+      @controller.interlock.ramp_left == 0
+    } else {
+      old @controller.interlock.ramp_left > 0 or not @is_powered
+    }
+  }
+
   // **Air earns a rest of at least 20 minutes, and low water at least 10.**
   spec was_powered = old @is_powered
   claim if was_powered and sensed.reading is some(motor) and motor.hertz >= 30 {

@@ -1,4 +1,4 @@
-import ./hardware { Reading }
+import ./hardware { Reading, Watts }
 
 const still = Sensed { is_tank_full: false, reading: Reading { hertz: 0, watts: 0 } }
 
@@ -71,4 +71,39 @@ test "however long the controller has been up, a reset adds at most 15 minutes t
     rebooted.reset(0, is_record_damaged: false)
     expect end <= rebooted.rest_end <= end + 15 * 60
   }
+}
+
+type Step =
+  | start
+  | read(Sensed, seconds: u8, SaveFate)
+  | follow_speed(Watts, seconds: u8, SaveFate)
+  | reset(is_record_damaged: Bool)
+  | switch_off(SaveFate)
+
+type Steps = List<Step> where it.size <= 20
+
+// The claims say nothing about a tick that panics.
+test "no readings make the controller panic, or keep the pump off for over six hours" (
+  steps: Steps,
+) {
+  var lifetime = Lifetime.new()
+  lifetime.wait_for_start()
+  for step in steps {
+    match step {
+      :start => lifetime.wait_for_start()
+      :read(sensed, seconds, fate) => for _ in 0..seconds {
+        lifetime.pass_second(sensed, fate, fate)
+      }
+      :follow_speed(watts, seconds, fate) => for _ in 0..seconds {
+        reading = Reading { hertz: lifetime.controller.interlock.speed?.hertz else 0, watts }
+        lifetime.pass_second(Sensed { is_tank_full: false, reading }, fate, fate)
+      }
+      :reset(is_record_damaged) => lifetime.reset(0, is_record_damaged)
+      :switch_off(fate) => lifetime.switch_off(fate)
+    }
+  }
+
+  began = lifetime.now
+  lifetime.wait_for_start()
+  expect lifetime.now - began <= 6 * 3600
 }

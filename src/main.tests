@@ -23,6 +23,21 @@ test "it fills the tank, and says why it stopped" with scenarios {
   })
 }
 
+test "it prints the lines that the README shows" with scenarios {
+  with_tool(() => {
+    lines = printed_by("run trial --for 9h --fault leak@1h --fault closed-valve@7h+15m")
+    for line in [
+      "day 1 00:58:24  stopped: the water is low (2,445 L in 56 min 24 s, water at 56.0 m)",
+      "day 1 00:58:24  resting for 30 min",
+      "day 1 01:28:24  started",
+      "day 1 01:29:20  warning: the check valve leaks, since the pipe had drained",
+      "day 1 01:29:20  the well refills halfway to 41.3 m in 38 min",
+    ] {
+      expect lines.has(line)
+    }
+  })
+}
+
 test "a setting that's out of range is refused" with scenarios {
   with_tool(() => {
     option = each("--for 0s", "--water-table 34", "--refill 13h", "--tank 499", "--load 116")
