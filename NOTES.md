@@ -9,6 +9,9 @@
   water.
 - Should a missing record be treated like a damaged one? It's taken to be a new pump, so deleting
   the record also forgets the last hour's starts.
+- Should runs that keep being cut short earn a rest? A reset every 3 to 6 minutes can end each run
+  before its depth is known, and draw a slow well down until it gives air. Only rule 2 protects the
+  pump then. A rest would keep it off the air, but would cost a village with a poor supply water.
 
 ## Rules that always hold
 1. When the float says that the tank is full, the pump stops at once.
@@ -46,7 +49,8 @@
   valve or a run that found the water already low. If the motor's power has changed by over 2%, the
   refill is fitted afresh.
 - The first run after a reset slows to 30 Hz for 16 seconds, once it has measured the depth. If the
-  motor's power there is over 1% from the record's, the run goes on as a survey.
+  motor's power there is over 1% from the record's, the run goes on as a survey. A far lighter
+  motor may first be stopped once as a closed valve.
 - A leak's warning is cleared by a start that finds the pipe full after at least 10 minutes off.
   Until then, the water total includes up to 35 L a start that only refilled the pipe.
 - The survey needs water that's too deep to lift at 30 Hz, and a motor near its data sheet. So the
