@@ -156,6 +156,18 @@ test "a record from a motor with a different load is soon corrected" {
   expect outcome.site.litres_delivered > 5000.0
 }
 
+test "a lighter motor on an old record isn't taken for low water or a closed valve" {
+  learned = run_site(Setup { ..ample, load: each(0.95, 1.15) }, 5m).record
+  setup = Setup { ..ample, water_table: 48.0, load: 0.85 }
+  expect run_site(setup, 10m, stored: :found(learned)).stops() == []
+}
+
+test "a closed valve under a heavier motor on an old record isn't taken for low water" {
+  learned = run_site(Setup { ..ample, load: 0.85 }, 5m).record
+  setup = Setup { ..with_fault(Fault { kind: :closed_valve, start: 0s }), load: 1.15 }
+  expect run_site(setup, 10m, stored: :found(learned)).stops() == [(2m + 7s, :closed_valve)]
+}
+
 test "a motor that has become even a little heavier doesn't run the well dry" (seed: Int) {
   learned = run_site(Setup { ..thirsty, seed }, 5m).record
   setup = Setup { ..thirsty, load: each(1.01, 1.02, 1.03, 1.05), seed }
