@@ -293,6 +293,26 @@ test "with nothing wrong, a well never runs dry, and only a full tank or low wat
   expect outcome.stops().all(stop => stop.1 is :tank_full | :low_water)
 }
 
+test "whichever motor the record came from, each stop gives the true reason" (
+  village: Village,
+  water_table: HealthyMetres,
+  earlier: (Village, HealthyMetres),
+  is_valve_closed: Bool,
+) {
+  learned = run_site(earlier.0.setup(earlier.1), 5m).record
+  var setup = village.setup(water_table)
+  if is_valve_closed { setup.faults.push(Fault { kind: :closed_valve, start: 0s }) }
+
+  for entry in run_site(setup, 2h, stored: :found(learned)).entries {
+    :stopped(run) = entry.event else continue
+    expect (run.reason is :closed_valve) == is_valve_closed
+    expect run.reason is :closed_valve | :tank_full | :low_water
+
+    // A motor that's within 1% passes as the same, which adds to the usual error in a depth.
+    if run.reason is :low_water { expect entry.depth > 51.5 }
+  }
+}
+
 type Second = Int where 0 <= it < 6 * 3600
 type Hours = Int where 0 <= it <= 6
 data Mishap { kind: Kind, start: Second, length: Second }
