@@ -48,9 +48,9 @@
 - The survey is repeated every 50 runs, on the second run after a reset, and after air, a closed
   valve or a run that found the water already low. If the motor's power has changed by over 2%, the
   refill is fitted afresh.
-- The first run after a reset slows to 30 Hz for 16 seconds, once it has measured the depth. If the
-  motor's power there is over 1% from the record's, the run goes on as a survey. A far lighter
-  motor may first be stopped once as a closed valve.
+- The first run after a reset slows to 30 Hz for 16 seconds, before it believes a depth. If the
+  motor's power there is over 1% from the record's, the run goes on as a survey. Until then, air
+  and a closed valve are judged by the data sheet.
 - A leak's warning is cleared by a start that finds the pipe full after at least 10 minutes off.
   Until then, the water total includes up to 35 L a start that only refilled the pipe.
 - The survey needs water that's too deep to lift at 30 Hz, and a motor near its data sheet. So the

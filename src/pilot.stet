@@ -36,7 +36,7 @@ data Progress {
   survey: Survey = Survey.new(),
   depth: Depth? = none,
   millilitres: Size = 0,
-  has_measured: Bool = false,
+  first_power: Deciwatts? = none,
   has_found_water: Bool = false,
   has_slowed: Bool = false,
 }
@@ -55,7 +55,14 @@ fn Pilot.trusted_curve(self) -> Curve? {
   if @knowledge.runs_until_survey > 0 { @knowledge.curve } else { none }
 }
 
-pub fn Pilot.shutoff(self) -> Shutoff { @trusted_curve()?.shutoff else pump.data_sheet_shutoff }
+// The data sheet tells the faults apart on any motor, and another motor's curve doesn't.
+pub fn Pilot.shutoff(self) -> Shutoff {
+  if @is_motor_checked and @trusted_curve() is some(trusted) {
+    trusted.shutoff
+  } else {
+    pump.data_sheet_shutoff
+  }
+}
 
 // A run begins at the speed at which a low well ends it, so that the depths on either side of a
 // rest have the same error. A survey begins at full speed.
@@ -100,8 +107,11 @@ pub fn Pilot.wish(edit self, reading: Reading?) -> Wish {
     :nothing_yet => :run(current.speed)
     :fault(reason) => :stop(reason)
     :measured(power) => {
-      if not @progress.has_measured { @judge_check_valve(current.began_with_surge(power)) }
-      @progress.has_measured = true
+      if @progress.first_power is none {
+        @progress.first_power = power
+        @judge_check_valve(current.began_with_surge(power))
+      }
+
       @steer(current.speed, power)
     }
   }
@@ -127,7 +137,9 @@ fn Pilot.judge_check_valve(edit self, had_drained: Bool) {
 
 fn Pilot.steer(edit self, speed: Speed, power: Deciwatts) -> Wish {
   trusted = @trusted_curve() else return @continue_survey(speed, power)
-  if speed is :hz30 { return @check_motor(trusted, power) }
+  if not @is_motor_checked {
+    return if speed is :hz30 { @check_motor(trusted, power) } else { :run(:hz30) }
+  }
 
   depth = trusted.depth_at(speed, power)
   if @depth_at_stop.take() is some(from) {
@@ -135,17 +147,21 @@ fn Pilot.steer(edit self, speed: Speed, power: Deciwatts) -> Wish {
     Panel.show(:fitted(@knowledge.refill.learn(recovery, trusted.depth)))
   }
 
-  // The depth comes before the check, so that a well that's already low isn't drawn on any longer.
-  wish = @follow_depth(depth)
-  if wish is :run(_) and not @is_motor_checked { :run(:hz30) } else { wish }
+  @follow_depth(depth)
 }
 
-// A heavier motor looks like higher water, and would run the well dry. The slowest speed lifts no
-// water, so it tells the two apart. If the motor has changed, the run goes on as a survey.
+// A heavier motor looks like higher water, and a lighter one like lower. The slowest speed lifts no
+// water, so it tells them apart without drawing on the well. If the motor is the same, the run's
+// first measurement gives the depth. Otherwise the run goes on as a survey.
 fn Pilot.check_motor(edit self, saved: Curve, power: Deciwatts) -> Wish {
   @is_motor_checked = true
-  if not saved.is_same_motor(power) { @knowledge.runs_until_survey = 0 }
-  :run(@starting_speed())
+  if not saved.is_same_motor(power) {
+    @knowledge.runs_until_survey = 0
+    return :run(@starting_speed())
+  }
+
+  first_power = @progress.first_power else panic("the check follows a measurement")
+  @follow_depth(saved.depth_at(@starting_speed(), first_power))
 }
 
 fn Pilot.follow_depth(edit self, depth: Depth) -> Wish {

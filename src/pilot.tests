@@ -62,7 +62,7 @@ test "after a reset, it checks the motor at 30 Hz, and surveys at once if that's
   var pilot = Pilot.new(surveyed().knowledge)
   pilot.start()
   expect pilot.pump_for(56s, 40.0, load) == :run(:hz30)
-  expect pilot.pump_for(16s, 40.0, load) == :run(if is_same { :hz45 } else { :hz50 })
+  expect pilot.pump_for(16s, 40.0, load) == :run(:hz50)
   expect (pilot.trusted_curve() is not none) == is_same
 
   // Either way, it's soon at full speed with a curve that it trusts, and stays there.
@@ -70,10 +70,11 @@ test "after a reset, it checks the motor at 30 Hz, and surveys at once if that's
   for _ in 0..10 { expect pilot.pump_for(16s, 40.0, load) == :run(:hz50) }
 }
 
-test "after a reset, a well that's already low is rested without waiting for that check" {
+test "after a reset, a well that's already low gives no more water once it has been measured" {
   var pilot = Pilot.new(surveyed().knowledge)
   pilot.start()
-  expect pilot.pump_for(56s, 57.0) == :stop(:low_water)
+  expect pilot.pump_for(56s, 57.0) == :run(:hz30)
+  expect pilot.pump_for(16s, 57.0) == :stop(:low_water)
 }
 
 test "it slows at 48 m, doesn't speed up again in that run, and rests at 56 m" {
