@@ -110,6 +110,13 @@ test "a survey that a closed valve spoils is thrown away, and done again" {
   expect outcome.surveys() == 1
 }
 
+test "a valve that's shut for a moment in a survey doesn't cost the village water" {
+  usual = Setup { water_table: 50.0 }
+  setup = Setup { ..usual, faults: [Fault { kind: :closed_valve, start: 205s, length: 2s }] }
+  expect run_site(setup, 24h).site.litres_delivered
+    > 0.9 * run_site(usual, 24h).site.litres_delivered
+}
+
 test "the survey is repeated every 50 runs" {
   outcome = run_site(Setup { ..ample, tank_litres: 1000.0 }, 36h)
   expect 50 < outcome.starts().size <= 100
