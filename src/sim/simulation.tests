@@ -320,6 +320,22 @@ test "whichever motor the record came from, each stop gives the true reason" (
   }
 }
 
+type BriefSeconds = Int where 1 <= it <= 20
+
+test "whenever a valve closes in a survey, a curve that's kept has the true depth" (
+  village: Village,
+  water_table: HealthyMetres,
+  length: BriefSeconds,
+) {
+  var setup = village.setup(water_table)
+  for second in 0..120 {
+    setup.faults = [Fault { kind: :closed_valve, start: 2m + 1s * second, length: 1s * length }]
+    for entry in run_site(setup, 5m).entries {
+      if entry.event is :surveyed(curve) { expect is_near(curve.depth, entry.depth) }
+    }
+  }
+}
+
 type Second = Int where 0 <= it < 6 * 3600
 type Hours = Int where 0 <= it <= 6
 data Mishap { kind: Kind, start: Second, length: Second }
