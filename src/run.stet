@@ -1,11 +1,14 @@
 // One run of the pump, from a start to a stop. It turns noisy readings into measurements.
-import ./hardware { Reading, Speed }
+import ./hardware { Reading, Speed, Watts }
 import ./pump { Deciwatts, Load }
 import ./reason { Reason }
 
 // Long enough to fill an empty pipe, after which the load depends only on the water's depth.
 const priming_seconds = 40
 const readings_per_measurement = 16
+
+// Noise keeps a steady reading within 2% of the median.
+const stray_percent = 3
 
 // A pipe that has drained is easier to pump into, so the flow and the power start out high. In the
 // same time, noise and the falling water account for at most 2.5%.
@@ -18,23 +21,24 @@ const off_speed_readings = 10
 
 pub type Finding = nothing_yet | measured(Deciwatts) | fault(Reason)
 
-data Mean { count: Int = 0, total_watts: Int = 0 }
-
-fn Mean.add(edit self, reading: Reading) {
-  @count += 1
-  @total_watts += reading.watts
+// The mean of the readings that are near the median. At a slow speed, a valve that closes can't be
+// told from water that's too deep to lift, and a blend of the two would pass for another depth.
+fn steady_power(readings: [Watts]) -> Deciwatts {
+  median = readings.sorted()[readings.size / 2]
+  near = readings.filter(watts => 100 * (watts - median).abs() <= stray_percent * median)
+  mean_power(near)
 }
 
-fn Mean.power(self) -> Deciwatts { 10 * @total_watts / @count }
+fn mean_power(readings: [Watts]) -> Deciwatts { 10 * readings.sum() / readings.size }
 
 // The readings since the last measurement.
-data Window { good: Mean = Mean {}, no_flow: Int = 0, off_speed: Int = 0 }
+data Window { good: List<Watts> = [], no_flow: Int = 0, off_speed: Int = 0 }
 
 pub type Run {
   pub speed: Speed,
   pub readonly seconds: Int = 0,
   window: Window = Window {},
-  early: Mean = Mean {},
+  early: List<Watts> = [],
 }
 
 pub fn Run.new(speed: Speed) -> Run { Run { speed } }
@@ -54,15 +58,15 @@ pub fn Run.observe(edit self, reading: Reading, load: Load) -> Finding {
   }
 
   if load is :air { return :nothing_yet }
-  if @early.count < early_readings { @early.add(reading) }
+  if @early.size < early_readings { @early.push(reading.watts) }
   if @seconds <= priming_seconds { return :nothing_yet }
 
-  @window.good.add(reading)
-  if @window.good.count < readings_per_measurement { return :nothing_yet }
-  :measured(replace(edit @window, Window {}).good.power())
+  @window.good.push(reading.watts)
+  if @window.good.size < readings_per_measurement { return :nothing_yet }
+  :measured(steady_power(replace(edit @window, Window {}).good))
 }
 
 // Whether the pipe had drained before this run, given the run's first measurement.
 pub fn Run.began_with_surge(self, settled: Deciwatts) -> Bool {
-  100 * @early.power() > (100 + leak_surge_percent) * settled
+  100 * mean_power(@early) > (100 + leak_surge_percent) * settled
 }

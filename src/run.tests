@@ -21,6 +21,15 @@ test "a moment with no flow doesn't spoil a measurement" {
   expect run.next_finding(normal, :flow) == :measured(14_000)
 }
 
+test "at a slow speed, a measurement is of the valve open or of it closed, and never a blend" {
+  closed_for = each(1..16)
+  open = Reading { hertz: 40, watts: 560 }
+  var run = Run.new(:hz40)
+  _ = run.next_finding(open, :flow)
+  for _ in 0..closed_for { _ = run.observe(Reading { hertz: 40, watts: 410 }, :no_flow) }
+  expect run.next_finding(open, :flow) == :measured(if closed_for <= 8 { 5600 } else { 4100 })
+}
+
 test "no flow means a closed valve only at a speed that could lift the water" {
   var run = Run.new(:hz50)
   expect run.next_finding(Reading { hertz: 50, watts: 800 }, :no_flow) == :fault(:closed_valve)
