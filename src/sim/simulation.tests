@@ -237,6 +237,11 @@ test "a sound check valve is never reported" (seed: Int) {
   expect run_site(Setup { tank_litres: 500.0, seed }, 7h).times_of(:check_valve_leaks) == []
 }
 
+test "water that falls quickly as a run begins isn't taken for a leak" {
+  setup = Setup { ..with_fault(Fault { kind: :drought, start: 2m, length: 5m }), half_life: 1m }
+  expect run_site(setup, 10m).times_of(:check_valve_leaks) == []
+}
+
 test "the water that's reported is within 4% of what reached the tank" (seed: Int) {
   outcome = run_site(Setup { ..thirsty, load: each(0.85, 1.15), seed }, 3h)
   reported = F64(outcome.record.knowledge.millilitres) / 1000.0
