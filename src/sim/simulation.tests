@@ -341,6 +341,41 @@ test "whenever a valve closes in a survey, a curve that's kept has the true dept
   }
 }
 
+type QuickMinutes = Int where 1 <= it <= 5
+
+test "however a run's first minute goes, a leak is only reported if there is one" (
+  village: Village,
+  water_table: HealthyMetres,
+  half_life: QuickMinutes,
+  has_record: Bool,
+  length: u8,
+) {
+  var setup = Setup { ..village.setup(water_table), half_life: 1m * half_life }
+  stored: Stored = if has_record { :found(run_site(setup, 5m).record) } else { :blank }
+  for kind in Kind.all.filter(kind => kind is not :leak) {
+    for second in 90..180 by 5 {
+      setup.faults = [Fault { kind, start: 1s * second, length: 1s * Int(length) }]
+      expect run_site(setup, 6m, stored).times_of(:check_valve_leaks) == []
+    }
+  }
+}
+
+test "a pipe that has drained is reported, whatever the well, the motor and the record" (
+  village: Village,
+  water_table: HealthyMetres,
+  earlier: Village?,
+) {
+  stored: Stored =
+    earlier.map(other => Stored.found(run_site(other.setup(40), 5m).record)) else :blank
+
+  var setup = village.setup(water_table)
+  setup.faults = [
+    Fault { kind: :leak, start: 0s },
+    Fault { kind: :power_cut, start: 0s, length: 8m },
+  ]
+  expect run_site(setup, 15m, stored).times_of(:check_valve_leaks).size == 1
+}
+
 type Second = Int where 0 <= it < 6 * 3600
 type Hours = Int where 0 <= it <= 6
 data Mishap { kind: Kind, start: Second, length: Second }
