@@ -51,8 +51,9 @@
 - The first run after a reset slows to 30 Hz for 16 seconds, before it believes a depth. If the
   motor's power there is over 1% from the record's, the run goes on as a survey. Until then, air
   and a closed valve are judged by the data sheet.
-- A leak's warning is cleared by a start that finds the pipe full after at least 10 minutes off.
-  Until then, the water total includes up to 35 L a start that only refilled the pipe.
+- The check valve is judged when a run first knows the depth. A leak's warning is cleared by a start
+  with no surge after at least 10 minutes off. Until then, the water total includes up to 35 L a
+  start that only refilled the pipe.
 - The survey needs water that's too deep to lift at 30 Hz, and a motor near its data sheet. So the
   simulated water table is at least 35 m down, and the motor's load is within 15%.
 - The simulated tank holds at least 500 L, so that a survey can finish before the float rises.

@@ -7,7 +7,7 @@ import ./pump { Deciwatts, Depth, Shutoff }
 import ./reason { Reason }
 import ./record { Knowledge, runs_per_survey }
 import ./refill { Recovery, Refill }
-import ./run { Run }
+import ./run { Opening, Run }
 
 // Near the pump, it slows down, which is gentler on the well and makes the depth easier to read.
 const slow_depth = pump.intake_depth - 1200
@@ -36,7 +36,7 @@ data Progress {
   survey: Survey = Survey.new(),
   depth: Depth? = none,
   millilitres: Size = 0,
-  first_power: Deciwatts? = none,
+  opening: Opening? = none,
   has_found_water: Bool = false,
   has_slowed: Bool = false,
 }
@@ -107,11 +107,7 @@ pub fn Pilot.wish(edit self, reading: Reading?) -> Wish {
     :nothing_yet => :run(current.speed)
     :fault(reason) => :stop(reason)
     :measured(power) => {
-      if @progress.first_power is none {
-        @progress.first_power = power
-        @judge_check_valve(current.began_with_surge(power))
-      }
-
+      if @progress.opening is none { @progress.opening = current.opening(power) }
       @steer(current.speed, power)
     }
   }
@@ -127,10 +123,14 @@ fn Pilot.count_water(edit self, reading: Reading) {
   @knowledge.millilitres += lifted
 }
 
+fn Pilot.opening(self) -> Opening { @progress.opening else panic("the run has been measured") }
+
 // A leak wastes power but doesn't harm the pump, so it's reported and the village keeps its water.
-fn Pilot.judge_check_valve(edit self, had_drained: Bool) {
+fn Pilot.judge_check_valve(edit self) {
+  had_drained = @opening().shows_drained_pipe(@shutoff())
   if had_drained == @knowledge.is_check_valve_leaking { return }
-  if not had_drained and @seconds_off < seconds_for_leak_to_show { return }
+  had_held = not @opening().has_surge() and @seconds_off >= seconds_for_leak_to_show
+  if not had_drained and not had_held { return }
   @knowledge.is_check_valve_leaking = had_drained
   Panel.show(if had_drained { :check_valve_leaks } else { :check_valve_holds })
 }
@@ -160,11 +160,12 @@ fn Pilot.check_motor(edit self, saved: Curve, power: Deciwatts) -> Wish {
     return :run(@starting_speed())
   }
 
-  first_power = @progress.first_power else panic("the check follows a measurement")
-  @follow_depth(saved.depth_at(@starting_speed(), first_power))
+  @follow_depth(saved.depth_at(@opening().speed, @opening().settled))
 }
 
 fn Pilot.follow_depth(edit self, depth: Depth) -> Wish {
+  // By the run's first depth the motor's power is known, which the check valve is judged by.
+  if @progress.depth is none { @judge_check_valve() }
   @progress.depth = depth
   if depth >= rest_depth { return :stop(:low_water) }
   @progress.has_found_water = true

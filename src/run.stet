@@ -1,6 +1,6 @@
 // One run of the pump, from a start to a stop. It turns noisy readings into measurements.
 import ./hardware { Reading, Speed, Watts }
-import ./pump { Deciwatts, Load }
+import ./pump { Deciwatts, Load, Shutoff }
 import ./reason { Reason }
 
 // Long enough to fill an empty pipe, after which the load depends only on the water's depth.
@@ -66,7 +66,18 @@ pub fn Run.observe(edit self, reading: Reading, load: Load) -> Finding {
   :measured(steady_power(replace(edit @window, Window {}).good))
 }
 
-// Whether the pipe had drained before this run, given the run's first measurement.
-pub fn Run.began_with_surge(self, settled: Deciwatts) -> Bool {
-  100 * mean_power(@early) > (100 + leak_surge_percent) * settled
+// How a run began: the power in its first seconds, and at its first measurement.
+pub data Opening { speed: Speed, early: Deciwatts, settled: Deciwatts }
+
+// Call this with the run's first measurement.
+pub fn Run.opening(self, settled: Deciwatts) -> Opening {
+  Opening { speed: @speed, early: mean_power(@early), settled }
+}
+
+pub fn Opening.has_surge(self) -> Bool { 100 * @early > (100 + leak_surge_percent) * @settled }
+
+// Water that falls quickly gives a surge too. But the well's water is always too deep to lift at
+// 30 Hz, so only a drained pipe makes the first lift easier than that.
+pub fn Opening.shows_drained_pipe(self, shutoff: Shutoff) -> Bool {
+  @has_surge() and pump.depth(@speed, @early, shutoff) < pump.reach(:hz30)
 }

@@ -43,10 +43,16 @@ test "a drive that stays short of the speed it was given ends the run" {
   expect run.seconds == 10
 }
 
-test "a run that begins over 3% above its settled power shows a drained pipe" {
+test "a run that begins over 3% above its settled power has a surge" {
   (watts, is_surge) = each((1442, false), (1443, true))
   var run = Run.new(:hz50)
   for _ in 0..4 { _ = run.observe(Reading { hertz: 50, watts }, :flow) }
   expect run.next_finding(normal, :flow) == :measured(14_000)
-  expect run.began_with_surge(14_000) == is_surge
+  expect run.opening(14_000).has_surge() == is_surge
+}
+
+test "a surge only shows a drained pipe if the water couldn't have stood that high" {
+  // At 45 Hz, the data sheet's pump takes 1,050 W with the water at 31.6 m.
+  (early, is_drained) = each((10_400, false), (10_600, true))
+  expect Opening { speed: :hz45, early, settled: 9500 }.shows_drained_pipe(800) == is_drained
 }
