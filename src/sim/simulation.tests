@@ -205,6 +205,11 @@ test "two days are enough to fit how quickly the well refills" {
   expect outcome.site.seconds_dry == 0
 }
 
+test "a slow well that's often found low still has its refill fitted" {
+  fit = run_site(Setup { water_table: 52.0, half_life: 12h }, 120h).record.knowledge.refill.fit
+  expect fit is some(found) and found.half_life > 4 * 3600
+}
+
 test "a dry season is seen as a lower water table, and not as a slower well" {
   outcome = run_site(Setup { ..thirsty, faults: [Fault { kind: :dry_season, start: 12h }] }, 72h)
   expect outcome.has_fitted(45m, 48.0)
