@@ -394,6 +394,26 @@ fn Setup.add_mishaps(edit self, mishaps: [Mishap], resets: [Second]) {
   }
 }
 
+test "whatever ended the run before it, a rest that brings back the water teaches the fit" (
+  village: Village,
+  water_table: HealthyMetres,
+  mishaps: Mishaps,
+) {
+  var setup = village.setup(water_table), is_fit_owed = false
+  setup.add_mishaps(mishaps, [])
+  for entry in run_site(setup, 12h).entries {
+    match entry.event {
+      :stopped(run) => {
+        // No run lasts for five minutes unless it has found water.
+        expect not (is_fit_owed and run.seconds > 300)
+        is_fit_owed = run.depth is not none
+      }
+      :fitted(_) | :reset => is_fit_owed = false
+      else => {}
+    }
+  }
+}
+
 // The most runs in a row that were stopped or reset before they had lasted two minutes, not
 // counting those that found the water low.
 fn Outcome.most_runs_cut_short(self) -> Int {
