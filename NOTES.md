@@ -47,7 +47,8 @@
   one lasts three half-lives, to find the water table.
 - The survey is repeated every 50 runs, on the second run after a reset, and after air, a closed
   valve or a run that found the water already low. If the motor's power has changed by over 2%, the
-  refill is fitted afresh.
+  refill is fitted afresh. Otherwise the rest before the survey is fitted, if it brought the water
+  back above 56 m.
 - The first run after a reset slows to 30 Hz for 16 seconds, before it believes a depth. If the
   motor's power there is over 1% from the record's, the run goes on as a survey. Until then, air
   and a closed valve are judged by the data sheet.

@@ -142,12 +142,15 @@ fn Pilot.steer(edit self, speed: Speed, power: Deciwatts) -> Wish {
   }
 
   depth = trusted.depth_at(speed, power)
-  if @depth_at_stop.take() is some(from) {
-    recovery = Recovery { from, to: depth, seconds: @seconds_off }
-    Panel.show(:fitted(@knowledge.refill.learn(recovery, trusted.depth)))
-  }
-
+  @learn_from_rest(trusted, depth)
   @follow_depth(depth)
+}
+
+// Fits the rest before this run. The depths on either side of it have to come from the same curve.
+fn Pilot.learn_from_rest(edit self, measured_by: Curve, depth: Depth) {
+  from = @depth_at_stop.take() else return
+  recovery = Recovery { from, to: depth, seconds: @seconds_off }
+  Panel.show(:fitted(@knowledge.refill.learn(recovery, measured_by.depth)))
 }
 
 // A heavier motor looks like higher water, and a lighter one like lower. The slowest speed lifts no
@@ -176,23 +179,29 @@ fn Pilot.follow_depth(edit self, depth: Depth) -> Wish {
 }
 
 fn Pilot.continue_survey(edit self, speed: Speed, power: Deciwatts) -> Wish {
-  // Depths from before and after a survey aren't comparable.
-  @depth_at_stop = none
   match @progress.survey.add(speed, power) {
     :go_to(slower) => :run(slower)
     :rejected => :stop(:odd_load)
     :learned(learned) => {
-      // If the old curve was wrong, so were the depths that the refill was fitted to.
-      if @knowledge.curve is some(previous) and not learned.agrees_with(previous) {
-        @knowledge.refill = Refill.new()
-      }
-
+      if @knowledge.curve is some(previous) { @carry_over_refill(previous, learned) }
       @knowledge.curve = learned
       @is_motor_checked = true
       @knowledge.runs_until_survey = runs_per_survey
       Panel.show(:surveyed(learned))
       @follow_depth(learned.depth)
     }
+  }
+}
+
+fn Pilot.carry_over_refill(edit self, previous: Curve, learned: Curve) {
+  if not learned.agrees_with(previous) {
+    // If the old curve was wrong, so were the depths that it gave.
+    @knowledge.refill = Refill.new()
+    @depth_at_stop = none
+  } else if learned.depth < rest_depth {
+    // If the well is still low, the survey drew about as much as the rest brought back, and any
+    // well would look slow.
+    @learn_from_rest(previous, previous.depth_at(:hz45, learned.normal[Int(Speed.hz45)]))
   }
 }
 

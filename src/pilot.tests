@@ -103,10 +103,19 @@ test "a survey keeps the refill's fit only if the motor is within 2% of the last
   _ = pilot.pump_for(56s, 40.0)
   fit = pilot.knowledge.refill.fit else panic("nothing was fitted")
 
-  // Nor is anything fitted to the depths on either side of the survey.
+  // The run before the survey measures no depth, so there's no new rest to fit.
+  pilot.restart(:tank_full)
   pilot.restart(:closed_valve)
   expect pilot.pump_for(3m, 42.0, load) == :run(:hz50)
   expect pilot.knowledge.refill.fit == if is_kept { fit } else { none }
+}
+
+test "the rest before a survey is fitted, unless the motor has changed or the well is still low" {
+  (load, metres, is_fitted) = each((1.0, 42.0, true), (1.03, 42.0, false), (1.0, 57.0, false))
+  var pilot = surveyed()
+  pilot.restart(:closed_valve)
+  _ = pilot.pump_for(3m, metres, load)
+  expect (pilot.knowledge.refill.fit is not none) == is_fitted
 }
 
 test "a full pipe clears a leak's warning only after ten minutes off" {
