@@ -79,6 +79,16 @@ test "a closed valve is told from air, and is tried less and less often until it
   expect outcome.starts().map(start => start.seconds() / 60) == [2, 20, 40, 80]
 }
 
+test "a run that finds water starts the rests over, even if a reset ends it" {
+  faults: List<Fault> = [
+    Fault { kind: :closed_valve, start: 10m, length: 1h },
+    Fault { kind: :closed_valve, start: 85m },
+  ]
+
+  outcome = run_site(Setup { ..ample, faults, resets: [85m] }, 2h)
+  expect outcome.starts().map(start => start.seconds() / 60) == [2, 20, 40, 80, 87, 97, 117]
+}
+
 test "a well that has gone dry is told from a closed valve, and a reset doesn't cut its rest" {
   setup = Setup { ..ample, water_table: 65.0, load: each(0.85, 1.0, 1.15), resets: [30m] }
   outcome = run_site(setup, 4h)
