@@ -424,6 +424,32 @@ test "whatever ended the run before it, a rest that brings back the water teache
   }
 }
 
+test "however a run that found water ends, the rests that follow it start over" (
+  village: Village,
+  water_table: HealthyMetres,
+  minutes: QuickMinutes,
+) {
+  // Three failed tries are followed by a run that begins after 72 minutes.
+  var setup = Setup { ..village.setup(water_table), half_life: 1m, tank_litres: 1.0e9 }
+  end = 75m + 1m * minutes
+  setup.faults = [
+    Fault { kind: :closed_valve, start: 0s, length: 1h },
+    Fault { kind: :closed_valve, start: end },
+  ]
+
+  match each(Kind.all.map(kind => some(kind)) + [none]) {
+    some(kind) => setup.faults.push(Fault { kind, start: end, length: 10s })
+    none => setup.resets.push(end)
+  }
+
+  rests = run_site(setup, end + 5m).entries.filter_map(entry => {
+    :resting(seconds) = entry.event else return none
+    seconds / 60
+  })
+
+  expect rests is [10, 20, 40, 5 | 10]
+}
+
 // The most runs in a row that were stopped or reset before they had lasted two minutes, not
 // counting those that found the water low.
 fn Outcome.most_runs_cut_short(self) -> Int {
