@@ -53,7 +53,7 @@ pub fn Controller.tick(edit self) {
   }
 
   sensed = Sensed { is_tank_full: Float.is_tank_full(), reading: Drive.read() }
-  known_curve = @pilot.knowledge.curve
+  known = @pilot.milestones()
   shutoff = @pilot.shutoff()
   wish = @pilot.wish(sensed.reading)
   var change = @interlock.step(sensed, shutoff, wish)
@@ -67,7 +67,7 @@ pub fn Controller.tick(edit self) {
 
   Drive.command(@interlock.speed)
   @note(change)
-  if @pilot.knowledge.curve != known_curve { @save_changes() }
+  if @pilot.milestones() != known { @save_changes() }
   @retry_saving_rest()
   @checkpoint()
 }

@@ -70,6 +70,10 @@ fn Pilot.starting_speed(self) -> Speed {
   if @trusted_curve() is none { :hz50 } else { :hz45 }
 }
 
+// What's worth saving as soon as it changes, since a reset may end the run before its stop is
+// saved.
+pub fn Pilot.milestones(self) -> (Curve?, Int) { (@knowledge.curve, @knowledge.rest.doublings) }
+
 pub spec fn Pilot.speed(self) -> Speed? { @run?.speed }
 
 // Call this once a second.
@@ -172,6 +176,7 @@ fn Pilot.follow_depth(edit self, depth: Depth) -> Wish {
   @progress.depth = depth
   if depth >= rest_depth { return :stop(:low_water) }
   @progress.has_found_water = true
+  @knowledge.rest.note_water_found()
 
   // A run doesn't speed up again after this, so that noise can't make it hunt.
   if depth >= slow_depth { @progress.has_slowed = true }
@@ -220,7 +225,7 @@ pub fn Pilot.note_stop(edit self, reason: Reason) {
   @knowledge.stops[Int(reason)] += 1
   @depth_at_stop = @progress.depth
   @seconds_off = 0
-  @knowledge.rest.begin(reason, @knowledge.refill, @progress.has_found_water)
+  @knowledge.rest.begin(reason, @knowledge.refill)
   @knowledge.runs_until_survey = if @casts_doubt_on_curve(reason) {
     0
   } else {

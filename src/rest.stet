@@ -19,7 +19,7 @@ pub type Rest {
   pub readonly pause: Pause? = none,
 
   // Each try that gets nowhere doubles the next rest, so that a lasting fault costs few starts.
-  doublings: Doublings = 0,
+  pub readonly doublings: Doublings = 0,
 }
 
 pub Rest is Bytes
@@ -45,7 +45,7 @@ fn usual_seconds(reason: Reason, refill: Refill) -> Int? {
   }
 }
 
-pub fn Rest.begin(edit self, reason: Reason, refill: Refill, was_useful: Bool) {
+pub fn Rest.begin(edit self, reason: Reason, refill: Refill) {
   // The well and the motor get their rest, but the village never waits for a stop that did no harm.
   claim match reason {
     :air => @seconds_left() >= 20 * 60
@@ -55,12 +55,13 @@ pub fn Rest.begin(edit self, reason: Reason, refill: Refill, was_useful: Bool) {
     :tank_full | :no_answer | :switched_off => @pause == old @pause
   }
 
-  if was_useful { @doublings = 0 }
   usual = usual_seconds(reason, refill) else return
   least = if reason is :low_water and @doublings == 3 { rest_when_still_low } else { 1 }
   @pause = Pause { reason, seconds_left: (usual << @doublings).clamp(least, longest_rest) }
   @doublings = min(@doublings + 1, 3)
 }
+
+pub fn Rest.note_water_found(edit self) { @doublings = 0 }
 
 pub fn Rest.pass_second(edit self) {
   claim @seconds_left() == max((old self).seconds_left() - 1, 0)

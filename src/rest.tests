@@ -1,7 +1,8 @@
 import ./refill { Recovery }
 
 fn minutes_of_rest(edit rest: Rest, reason: Reason, refill: Refill, was_useful: Bool) -> Int {
-  rest.begin(reason, refill, was_useful)
+  if was_useful { rest.note_water_found() }
+  rest.begin(reason, refill)
   (rest.pause?.seconds_left else 0) / 60
 }
 
