@@ -126,6 +126,13 @@ test "show prints the record as the last run left it" with scenarios {
   })
 }
 
+test "a run that ends in a power cut prints the record that was kept" with scenarios {
+  with_tool(() => {
+    totals = printed_by("run well --for 20m --quiet --fault power-cut@15m")
+    expect totals[1] == printed_by("show well")[1]
+  })
+}
+
 test "a rest goes on in the next run, from where the last one left it" with scenarios {
   with_tool(() => {
     lines = printed_by("run well --for 10m --water-table 65")
