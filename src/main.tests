@@ -1,5 +1,6 @@
 // These tests run the real main on a simulated machine.
 import server/scenarios { CommandResult, check_concurrent, run_command, set_disk_fault, write_file }
+import ./sim/fault { Kind }
 
 fn with_tool(scene: fn()) { scenarios.run(main, autostart: false, scene) }
 
@@ -130,6 +131,23 @@ test "a run that ends in a power cut prints the record that was kept" with scena
   with_tool(() => {
     totals = printed_by("run well --for 20m --quiet --fault power-cut@15m")
     expect totals[1] == printed_by("show well")[1]
+  })
+}
+
+type Minute = Int where 0 <= it <= 30
+
+test "however a run ends, the record that it prints is the one on the disk" (
+  kind: Kind,
+  start: Minute,
+  reset: Minute,
+  is_disk_full: Bool,
+) with scenarios {
+  with_tool(() => {
+    _ = printed_by("run well --for 1s")
+    if is_disk_full { set_disk_fault(:full) }
+    trouble = "--fault {kind.word}@{start}m --reset {reset}m"
+    finished = run_command("run well --for 30m --quiet {trouble}")
+    expect finished.stdout.starts_with(run_command("show well").stdout + "\n")
   })
 }
 
