@@ -24,7 +24,11 @@ fn simulate_site(options: Run) {
   simulation.switch_off((site, event) => log_event(options, site.now, event))
 
   if not options.quiet { Console.print("") }
-  print_lines(report.record_summary(simulation.controller.record()))
+  match Memory.load() {
+    :found(saved) => print_lines(report.record_summary(saved))
+    :blank | :damaged => Console.print("The controller saved no record")
+  }
+
   Console.print("")
   print_lines(report.site_summary(simulation.site))
 }

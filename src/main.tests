@@ -134,6 +134,13 @@ test "a run that ends in a power cut prints the record that was kept" with scena
   })
 }
 
+test "a run that never had power says that it saved no record" with scenarios {
+  with_tool(() => {
+    expect printed_by("run well --for 1h -q --fault power-cut@0s")[0]
+      == "The controller saved no record"
+  })
+}
+
 type Minute = Int where 0 <= it <= 30
 
 test "however a run ends, the record that it prints is the one on the disk" (

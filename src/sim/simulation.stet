@@ -12,7 +12,7 @@ Inbox is Panel {
 
 pub type Simulation {
   pub readonly site: Site,
-  pub readonly controller: Controller,
+  controller: Controller,
   inbox: Inbox = Inbox {},
   has_power: Bool = true,
 }
