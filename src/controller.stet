@@ -52,6 +52,11 @@ pub fn Controller.tick(edit self) {
       }
   }
 
+  // Whenever the pilot asks for a stop, as it does for low water, the drive is told to stop.
+  claim before Drive.command(speed) {
+    last Pilot.wish returned asked and if asked is :stop(_) { speed is none }
+  }
+
   sensed = Sensed { is_tank_full: Float.is_tank_full(), reading: Drive.read() }
   known = @pilot.milestones()
   shutoff = @pilot.shutoff()

@@ -274,6 +274,17 @@ pub fn Lifetime.reset(edit self, seconds_off: Size, is_record_damaged: Bool) {
   spec left = old @rest_end - old @now
   claim if holds_rest(old @stored, left) and not is_record_damaged { @rest_end - @now >= left }
 
+  // **Nor does it make up a rest, or a start, that isn't in the record.**
+  claim match @stored {
+    :found(saved) => @rest_end - @now == saved.knowledge.rest.seconds_left()
+      and @controller.interlock.starts == saved.starts
+    :blank => @rest_end == @now and @controller.interlock.starts.ages[5] > 3600
+    :damaged => @rest_end == @now
+  }
+
+  claim @now == old @now + seconds_off
+  claim @stored == if is_record_damaged { :damaged } else { old @stored }
+
   if is_record_damaged { @stored = :damaged }
   @controller = boot(@stored)
   @now += seconds_off
