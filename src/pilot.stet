@@ -42,8 +42,7 @@ data Progress {
 }
 
 // The pump may have been repaired or replaced while the controller was off, so the saved curve is
-// checked, and only trusted for one more run. A second would fit the refill to depths that may be
-// a little wrong.
+// checked, and only trusted for one more run. A motor that's a little different passes the check.
 pub fn Pilot.new(saved: Knowledge) -> Pilot {
   runs_until_survey = min(saved.runs_until_survey, 1)
   Pilot { knowledge: Knowledge { ..saved, runs_until_survey } }
@@ -70,9 +69,10 @@ fn Pilot.starting_speed(self) -> Speed {
   if @trusted_curve() is none { :hz50 } else { :hz45 }
 }
 
-// What's worth saving as soon as it changes, since a reset may end the run before its stop is
-// saved.
-pub fn Pilot.milestones(self) -> (Curve?, Int) { (@knowledge.curve, @knowledge.rest.doublings) }
+// These are saved as soon as they change, since a run that a reset ends has no stop to save them.
+pub fn Pilot.milestones(self) -> (Curve?, Int, Bool) {
+  (@knowledge.curve, @knowledge.rest.doublings, @knowledge.is_check_valve_leaking)
+}
 
 pub spec fn Pilot.speed(self) -> Speed? { @run?.speed }
 

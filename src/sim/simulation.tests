@@ -238,6 +238,13 @@ test "a leaking check valve is reported once, doesn't stop the pump, and is clea
   expect outcome.stops().all(stop => stop.1 == :low_water)
 }
 
+test "a reset just after a leak's warning doesn't lose it" {
+  setup = Setup { tank_litres: 500.0, faults: [Fault { kind: :leak, start: 0s }] }
+  warned = run_site(setup, 6h).times_of(:check_valve_leaks)[0]
+  outcome = run_site(Setup { ..setup, resets: [warned + 1s] }, warned + 2s)
+  expect outcome.record.knowledge.is_check_valve_leaking
+}
+
 test "a short stop doesn't clear a leak" {
   faults: List<Fault> = [
     Fault { kind: :leak, start: 0s, length: 10m },
