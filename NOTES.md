@@ -9,9 +9,20 @@
   water.
 - Should a missing record be treated like a damaged one? It's taken to be a new pump, so deleting
   the record also forgets the last hour's starts.
-- Should runs that keep being cut short earn a rest? A reset every 3 to 6 minutes can end each run
-  before its depth is known, and draw a slow well down until it gives air. Only rule 2 protects the
-  pump then. A rest would keep it off the air, but would cost a village with a poor supply water.
+- Should runs that keep being cut short earn a rest? A reset every 150 to 240 seconds ends each run
+  before its depth is known. A slow well then gives air up to 5 times a day, for a second or two,
+  and only rule 2 protects the pump. The controller can't tell that well from a good one, so a rest
+  that prevented it would cut a good well from about 5,000 L a day to one short run in 4 hours.
+- Should a well that's still low after its longest rests be left for more than 6 hours? Each try
+  draws about 60 L. With the water table at 58 m and a half-life of 12 hours, that's more than comes
+  back, and the pump draws air 4 times a day. A longer rest would be slower to notice rain.
+- Should the water total be saved more often while the pump runs? With a reset every 5 minutes, the
+  record has about half of the water, and with one every 3, almost none. More saves would wear the
+  memory.
+- Should the water total leave out what only refills a leaking pipe? It counts all that's pumped, up
+  to 35 L a start. That's 17% too much with a 500 L tank, and 70% on a well that gives little.
+- Should the record be kept twice? Damage to the one copy replaces a rest of up to 6 hours with the
+  wait of an hour.
 
 ## Rules that always hold
 1. When the float says that the tank is full, the pump stops at once.
@@ -41,6 +52,7 @@
   hold its speed, 5.
 - If the float rises in the same second as another reason to stop, the other is the one that's
   reported, so that its rest isn't skipped.
+- The record that a run prints is the one that was saved, even if it ends in a power cut.
 - Each run in a row that finds no water doubles the next rest, up to 8 times. Once it's 8, a low
   well rests for at least 4 hours, in case the fit is wrong. No rest is over 6 hours.
 - The half-life is taken to be 30 minutes until it has been fitted. After 19 short rests in a row,
@@ -53,8 +65,7 @@
   motor's power there is over 1% from the record's, the run goes on as a survey. Until then, air
   and a closed valve are judged by the data sheet.
 - The check valve is judged when a run first knows the depth. A leak's warning is cleared by a start
-  with no surge after at least 10 minutes off. Until then, the water total includes up to 35 L a
-  start that only refilled the pipe.
+  with no surge after at least 10 minutes off.
 - The survey needs water that's too deep to lift at 30 Hz, and a motor near its data sheet. So the
   simulated water table is at least 35 m down, and the motor's load is within 15%.
 - The simulated tank holds at least 500 L, so that a survey can finish before the float rises.
