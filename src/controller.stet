@@ -4,6 +4,7 @@ import ./interlock { Change, Interlock, Sensed, is_air }
 import ./panel { Panel }
 import ./pilot { Pilot }
 import ./record { Memory, Record }
+import ./settings { Settings }
 import ./starts { Starts }
 
 // Time that has passed is lost at a reset unless it was saved. The first checkpoints come quickly,
@@ -23,7 +24,7 @@ pub type Controller {
   was_held: Bool = false,
 }
 
-pub fn Controller.boot() -> Controller {
+pub fn Controller.boot(settings: Settings) -> Controller {
   record = match Memory.load() {
     :found(saved) => saved
     :blank => Record { starts: Starts.never_started() }
@@ -33,7 +34,10 @@ pub fn Controller.boot() -> Controller {
     }
   }
 
-  Controller { interlock: Interlock.new(record.starts), pilot: Pilot.new(record.knowledge) }
+  Controller {
+    interlock: Interlock.new(settings, record.starts),
+    pilot: Pilot.new(record.knowledge),
+  }
 }
 
 // Call this once a second.
@@ -97,7 +101,8 @@ fn Controller.note(edit self, change: Change) {
       _ = @save()
     }
     :held_by_start_limit => if not @was_held {
-      Panel.show(:held_by_start_limit(@interlock.starts.seconds_until_allowed()))
+      limit = @interlock.settings.starts_per_hour
+      Panel.show(:held_by_start_limit(@interlock.starts.seconds_until_allowed(limit), limit))
     }
   }
 

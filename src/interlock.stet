@@ -3,14 +3,12 @@
 import ./hardware { Reading, Speed }
 import ./pump { Shutoff }
 import ./reason { Reason }
+import ./settings { Settings }
 import ./starts { Starts }
 
 // Below this speed, the motor's thrust bearing loses its film of water.
 pub const min_hertz = 30
 const ramp_seconds = 3
-
-// Water that falls back down the pipe spins the pump backward, and a start then can snap its shaft.
-const backspin_seconds = 120
 
 // One second's inputs. There's no reading if the drive didn't answer.
 pub data Sensed { is_tank_full: Bool, reading: Reading? }
@@ -19,9 +17,9 @@ pub type Wish = run(Speed) | stop(Reason)
 pub type Change = unchanged | started | stopped(Reason) | held_by_start_limit
 
 type RampSeconds = Int where 0 <= it <= ramp_seconds
-type StillReadings = Int where 0 <= it <= backspin_seconds + 1
 
 pub type Interlock {
+  pub readonly settings: Settings,
   pub readonly starts: Starts,
 
   // What the drive is to be told, where none means to stop.
@@ -31,11 +29,13 @@ pub type Interlock {
   pub readonly ramp_left: RampSeconds = 0,
 
   // How many readings in a row have shown the motor switched off and still.
-  pub readonly still_readings: StillReadings = 0,
+  pub readonly still_readings: Size = 0,
 }
 
 // The motor may have been running just before a reset, so a new interlock waits out the backspin.
-pub fn Interlock.new(starts: Starts) -> Interlock { Interlock { starts } }
+pub fn Interlock.new(settings: Settings, starts: Starts) -> Interlock {
+  Interlock { settings, starts }
+}
 
 // Whether the power is under this percentage of what the pump takes at that speed with no flow.
 pub spec fn is_under(percent: Int, motor: Reading, shutoff: Int) -> Bool {
@@ -45,6 +45,12 @@ pub spec fn is_under(percent: Int, motor: Reading, shutoff: Int) -> Bool {
 // Whether a motor that's up to speed reads as air, against this shutoff or against the data sheet.
 pub spec fn is_air(motor: Reading, shutoff: Int) -> Bool {
   is_under(70, motor, shutoff) or is_under(60, motor, 800)
+}
+
+// Whether the backspin wait and the start limit's have at most a second to go.
+pub spec fn Interlock.is_wait_ending(self) -> Bool {
+  @still_readings >= @settings.backspin_seconds
+    and @starts.ages[@settings.starts_per_hour - 1] >= 3600
 }
 
 // Decides the motor's speed for the next second. Call it once a second.
@@ -69,9 +75,7 @@ pub fn Interlock.step(edit self, sensed: Sensed, shutoff: Shutoff, wish: Wish) -
   // The motor is never kept from starting, or stopped, without one of the rules' reasons.
   claim if wish is :run(speed) and not sensed.is_tank_full and sensed.reading is some(motor) {
     if old @speed is none {
-      if motor.hertz == 0 and old @still_readings >= 120 and old @starts.ages[5] >= 3600 {
-        @speed == speed
-      }
+      if motor.hertz == 0 and (old self).is_wait_ending() { @speed == speed }
     } else if motor.hertz >= 30 {
       is_air(motor, shutoff) or @speed == speed
     } else {
@@ -107,8 +111,8 @@ fn Interlock.run(edit self, speed: Speed) -> Change {
   }
 
   // It takes one more reading than there are seconds to span the wait.
-  if @still_readings <= backspin_seconds { return :unchanged }
-  if @starts.seconds_until_allowed() > 0 { return :held_by_start_limit }
+  if @still_readings <= @settings.backspin_seconds { return :unchanged }
+  if @starts.seconds_until_allowed(@settings.starts_per_hour) > 0 { return :held_by_start_limit }
 
   @starts.count_start()
   @speed = speed
@@ -119,7 +123,7 @@ fn Interlock.run(edit self, speed: Speed) -> Change {
 
 fn Interlock.watch_motor(edit self, reading: Reading?) {
   is_still = @speed is none and reading is some(motor) and motor.hertz == 0
-  @still_readings = if is_still { min(@still_readings + 1, backspin_seconds + 1) } else { 0 }
+  @still_readings = if is_still { min(@still_readings, @settings.backspin_seconds) + 1 } else { 0 }
 
   is_up_to_speed = reading is some(motor) and motor.hertz >= min_hertz
   @ramp_left = if is_up_to_speed { 0 } else { max(@ramp_left - 1, 0) }

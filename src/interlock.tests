@@ -12,7 +12,7 @@ fn Interlock.wait_for_start(edit self) -> Int {
 }
 
 fn just_started() -> Interlock {
-  var interlock = Interlock.new(Starts.never_started())
+  var interlock = Interlock.new(Settings {}, Starts.never_started())
   _ = interlock.wait_for_start()
   interlock
 }
@@ -70,7 +70,7 @@ test "a drive that doesn't answer is told to stop" {
 }
 
 test "the backspin wait starts over whenever the motor isn't seen to be still" {
-  var interlock = Interlock.new(Starts.never_started())
+  var interlock = Interlock.new(Settings {}, Starts.never_started())
   for _ in 0..120 { _ = interlock.step(at_hertz(0), 800, :run(:hz50)) }
   _ = interlock.step(
     each(at_hertz(1), Sensed { is_tank_full: false, reading: none }),
@@ -89,4 +89,17 @@ test "the seventh start waits until the first is over an hour old" {
   }
 
   expect since_first == 3601
+}
+
+test "it goes by the backspin wait and the start limit that are set" {
+  limit = each(2, 20)
+  backspin = each(60, 150)
+  settings = Settings { starts_per_hour: limit, backspin_seconds: backspin }
+  var interlock = Interlock.new(settings, Starts.never_started()), waits = List<Int>()
+  for _ in 0..=limit {
+    waits.push(interlock.wait_for_start())
+    _ = interlock.stop(:switched_off)
+  }
+
+  expect waits[..limit].all(wait => wait == backspin + 1) and waits[1..].sum() == 3601
 }

@@ -2,14 +2,16 @@
 // this module.
 //
 // A Lifetime runs the real controller, and keeps the true history beside it. Its claims hold after
-// any series of seconds and resets, with any inputs. A reset in the middle of a tick is covered
-// too, since it leaves the same state as a tick whose save fails, followed by a reset.
+// any series of seconds, resets and changes of settings, with any inputs. A reset in the middle of
+// a tick is covered too, since it leaves the same state as a tick whose save fails, followed by a
+// reset.
 import ./controller { Controller }
 import ./hardware { Drive, Float, Speed }
 import ./interlock { Sensed, is_under }
 import ./panel { Event, Panel }
 import ./reason { Reason }
 import ./record { Memory, Record, Stored }
+import ./settings { Settings }
 import ./starts { Starts }
 
 // What becomes of a save. One that fails may still have been written, or may spoil the record.
@@ -63,7 +65,7 @@ Board is Memory {
 
 // None of the ages is more than the true age of the start that it stands for.
 spec fn is_cautious(remembered: Starts, starts: [Int], now: Int) -> Bool {
-  every back in 0..6 {
+  every back in 0..20 {
     if back < starts.size {
       remembered.ages[back] <= now - starts[starts.size - 1 - back]
     }
@@ -72,10 +74,22 @@ spec fn is_cautious(remembered: Starts, starts: [Int], now: Int) -> Bool {
 
 // None of the ages is less than the time since that start, or since the setback if that was later.
 spec fn is_prompt(remembered: Starts, starts: [Int], now: Int, setback: Int) -> Bool {
-  every back in 0..6 {
+  every back in 0..20 {
     since = if back < starts.size { max(starts[starts.size - 1 - back], setback) } else { setback }
     remembered.ages[back] >= min(now - since, 3601)
   }
+}
+
+// Whether every start is remembered as having been made since this time, if there is one.
+spec fn is_used_up(remembered: Starts, since: Int?, now: Int) -> Bool {
+  if since is some(time) {
+    every back in 0..20 { remembered.ages[back] <= now - time }
+  }
+}
+
+// Whether this many starts in an hour leaves room for another now.
+spec fn has_room(limit: Int, starts: [Int], now: Int) -> Bool {
+  starts.size < limit or now - starts[starts.size - limit] > 3600
 }
 
 // Whether a controller that boots from this would rest for at least this many seconds.
@@ -90,6 +104,7 @@ spec fn no_save_failed() -> Bool {
 
 pub type Lifetime {
   controller: Controller,
+  settings: Settings,
   stored: Stored,
 
   // The true time of the latest tick, in seconds, and of every start.
@@ -104,12 +119,15 @@ pub type Lifetime {
   // one.
   last_setback: Int,
 
+  // When the controller last found its record damaged.
+  last_damage: Int? = none,
+
   // The reason that the panel gave for the latest stop, and when the rest that it showed is over.
   last_stop: Reason?,
   rest_end: Int,
 }
-  // **No hour has more than six starts.**
-  claim every at in 6..@starts.size { @starts[at] - @starts[at - 6] > 3600 }
+  // **After damage, the pump stays off for an hour,** whatever the limit is or becomes.
+  claim if @is_powered and @last_damage is some(time) { @now - time > 3600 }
 
   // **The pump stays off for the whole of a rest, which is never over six hours.**
   claim if @now < @rest_end { not @is_powered }
@@ -119,12 +137,15 @@ pub type Lifetime {
   claim every at in 1..@starts.size { @starts[at - 1] <= @starts[at] }
   claim every start in @starts { start <= @now }
   claim is_cautious(@controller.interlock.starts, @starts, @now)
+  claim is_used_up(@controller.interlock.starts, @last_damage, @now)
   claim match @stored {
-    :blank => @starts.is_empty()
-    :found(saved) => is_cautious(saved.starts, @starts, @now)
+    :blank => @starts.is_empty() and @last_damage is none
+    :found(saved) =>
+      is_cautious(saved.starts, @starts, @now) and is_used_up(saved.starts, @last_damage, @now)
     :damaged => true
   }
 
+  claim @controller.interlock.settings == @settings
   claim @is_powered == (@controller.interlock.speed is not none)
   claim @controller.pilot.speed() == @controller.interlock.speed
   claim @controller.pilot.knowledge.rest.seconds_left() == max(@rest_end - @now, 0)
@@ -135,7 +156,8 @@ pub type Lifetime {
   claim @last_setback <= @now
   claim is_prompt(@controller.interlock.starts, @starts, @now, @last_setback)
   claim @controller.interlock.still_readings <= @now - @last_moving
-  claim @controller.interlock.still_readings >= min(@now - max(@last_moving, @last_setback), 121)
+  claim @controller.interlock.still_readings
+    >= min(@now - max(@last_moving, @last_setback), @settings.backspin_seconds + 1)
   claim if @is_powered { @last_moving == @now }
   claim if @is_powered {
     @starts.last() is some(start) and @controller.interlock.ramp_left <= max(start + 3 - @now, 0)
@@ -143,14 +165,15 @@ pub type Lifetime {
 
 const unplugged = Sensed { is_tank_full: false, reading: none }
 
-fn boot(stored: Stored) -> Controller {
+fn boot(settings: Settings, stored: Stored) -> Controller {
   var board = Board { sensed: unplugged, stored }
-  with Memory, Panel = edit board { Controller.boot() }
+  with Memory, Panel = edit board { Controller.boot(settings) }
 }
 
-pub fn Lifetime.new() -> Lifetime {
+pub fn Lifetime.new(settings: Settings = Settings {}) -> Lifetime {
   Lifetime {
-    controller: boot(:blank),
+    controller: boot(settings, :blank),
+    settings,
     stored: :blank,
     now: 0,
     starts: [],
@@ -172,8 +195,15 @@ pub fn Lifetime.pass_second(
   claim @starts
     == if @is_powered and not old @is_powered { old @starts + [@now] } else { old @starts }
 
-  // **No start comes until the motor has been still for two minutes.**
-  claim if @is_powered and not old @is_powered { @now - old @last_moving > 120 }
+  // **No start puts more in the last hour than the limit that's now set.**
+  claim @settings == old @settings
+  claim if @is_powered and not old @is_powered {
+    has_room(@settings.starts_per_hour, old @starts, @now)
+  }
+
+  // **No start comes until the motor has been still for the backspin wait that's now set.**
+  spec backspin = old @settings.backspin_seconds
+  claim if @is_powered and not old @is_powered { @now - old @last_moving > backspin }
 
   // **Three seconds after a start, a motor that's below 30 Hz gets no more power.**
   claim if @is_powered {
@@ -219,18 +249,19 @@ pub fn Lifetime.pass_second(
   // **The pump starts in the first second that no rule forbids it.** In the hour after a setback,
   // that's by the controller's own counts, which may be behind the true ones.
   spec is_ready = not sensed.is_tank_full and sensed.reading?.hertz == 0
-  spec earlier = old @starts
-  claim if is_ready and no_save_failed() and @now >= @rest_end and @now - old @last_moving > 120 {
-    if earlier.size < 6 or @now - earlier[earlier.size - 6] > 3600 {
+  claim if is_ready
+      and no_save_failed()
+      and @now >= @rest_end
+      and @now - old @last_moving > backspin {
+    if has_room(@settings.starts_per_hour, old @starts, @now) {
       @is_powered or @now - old @last_setback <= 3600
     }
   }
 
   claim if no_save_failed() { @last_setback == old @last_setback }
 
-  spec counts = old @controller.interlock
   claim if is_ready and no_save_failed() and @now >= @rest_end and not was_powered {
-    if counts.still_readings >= 120 and counts.starts.ages[5] >= 3600 { @is_powered }
+    if (old @controller.interlock).is_wait_ending() { @is_powered }
   }
 
   // **A pump that's lifting water goes on until the tank is full or the water is low,** unless its
@@ -267,8 +298,14 @@ pub fn Lifetime.switch_off(edit self, save: SaveFate) {
 }
 
 // The controller is off for any time, and boots from its record, which may be damaged meanwhile.
-pub fn Lifetime.reset(edit self, seconds_off: Size, is_record_damaged: Bool) {
-  claim @starts == old @starts
+// The settings can only change while it's off.
+pub fn Lifetime.reset(
+  edit self,
+  seconds_off: Size,
+  is_record_damaged: Bool,
+  new_settings: Settings? = none,
+) {
+  claim @starts == old @starts and @settings == (new_settings else old @settings)
 
   // **A reset doesn't shorten a rest that's in the record,** and the time without power is added.
   spec left = old @rest_end - old @now
@@ -278,16 +315,18 @@ pub fn Lifetime.reset(edit self, seconds_off: Size, is_record_damaged: Bool) {
   claim match @stored {
     :found(saved) => @rest_end - @now == saved.knowledge.rest.seconds_left()
       and @controller.interlock.starts == saved.starts
-    :blank => @rest_end == @now and @controller.interlock.starts.ages[5] > 3600
-    :damaged => @rest_end == @now
+    :blank => @rest_end == @now and every age in @controller.interlock.starts.ages { age > 3600 }
+    :damaged => @rest_end == @now and @last_damage == @now
   }
 
   claim @now == old @now + seconds_off
   claim @stored == if is_record_damaged { :damaged } else { old @stored }
 
   if is_record_damaged { @stored = :damaged }
-  @controller = boot(@stored)
+  if new_settings is some(changed) { @settings = changed }
+  @controller = boot(@settings, @stored)
   @now += seconds_off
+  if @stored is :damaged { @last_damage = @now }
   @is_powered = false
   @last_moving = @now
   @last_setback = @now

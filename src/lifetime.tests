@@ -73,11 +73,38 @@ test "however long the controller has been up, a reset adds at most 15 minutes t
   }
 }
 
+fn Lifetime.set_limit(edit self, starts_per_hour: Int) {
+  @reset(0, is_record_damaged: false, Settings { starts_per_hour, backspin_seconds: 60 })
+}
+
+test "a limit that's raised or lowered counts the starts that came before it" {
+  (before, after, next_start) = each((20, 2, 549 + 3601), (10, 11, 671), (20, 10, 61 + 3601))
+  var lifetime = Lifetime.new()
+  for _ in 0..10 {
+    lifetime.set_limit(before)
+    lifetime.wait_for_start()
+  }
+
+  lifetime.set_limit(after)
+  lifetime.wait_for_start()
+  expect lifetime.starts[8..] == [549, 610, next_start]
+}
+
+test "after damage the pump stays off for an hour, even if the limit is raised meanwhile" {
+  var lifetime = Lifetime.new(Settings { starts_per_hour: 2 })
+  lifetime.reset(0, is_record_damaged: true)
+  for _ in 0..600 { lifetime.pass_second(still, :works, :works) }
+  lifetime.switch_off(:works)
+  lifetime.set_limit(20)
+  lifetime.wait_for_start()
+  expect lifetime.starts == [3601]
+}
+
 type Step =
   | start
   | read(Sensed, seconds: u8, SaveFate)
   | follow_speed(Watts, seconds: u8, SaveFate)
-  | reset(is_record_damaged: Bool)
+  | reset(is_record_damaged: Bool, Settings?)
   | switch_off(SaveFate)
 
 type Steps = List<Step> where it.size <= 20
@@ -98,7 +125,7 @@ test "no readings make the controller panic, or keep the pump off for over six h
         reading = Reading { hertz: lifetime.controller.interlock.speed?.hertz else 0, watts }
         lifetime.pass_second(Sensed { is_tank_full: false, reading }, fate, fate)
       }
-      :reset(is_record_damaged) => lifetime.reset(0, is_record_damaged)
+      :reset(is_record_damaged, settings) => lifetime.reset(0, is_record_damaged, settings)
       :switch_off(fate) => lifetime.switch_off(fate)
     }
   }

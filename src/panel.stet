@@ -15,7 +15,7 @@ pub type Event =
   | check_valve_leaks
   | check_valve_holds
   | resting(seconds: Int)
-  | held_by_start_limit(seconds: Int)
+  | held_by_start_limit(seconds: Int, limit: Int)
   | start_not_saved
   | reset
   | record_damaged

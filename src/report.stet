@@ -7,7 +7,6 @@ import ./reason { Reason }
 import ./record { Record }
 import ./refill { Fit }
 import ./sim/site { Site }
-import ./starts
 
 pub fn event_line(now: Int, event: Event) -> Text { "{timestamp(now)}  {describe(event)}" }
 
@@ -20,8 +19,8 @@ fn describe(event: Event) -> Text {
     :check_valve_leaks => "warning: the check valve leaks, since the pipe had drained"
     :check_valve_holds => "the check valve holds again"
     :resting(seconds) => "resting for {span(seconds)}"
-    :held_by_start_limit(seconds) =>
-      "waiting {span(seconds)}: {starts.max_per_hour} starts in the last hour"
+    :held_by_start_limit(seconds, limit) =>
+      "waiting {span(seconds)}: {limit} starts in the last hour"
     :start_not_saved => "not started: the record can't be saved, so the start couldn't be counted"
     :reset => "the controller was reset"
     :record_damaged => "the saved record is damaged, so a new one begins"

@@ -4,8 +4,7 @@
 // for the seconds that it's awake. So an age can be too low, after a reset, but never too high.
 import arrays
 import bytes { Bytes }
-
-pub const max_per_hour = 6
+import ./settings { StartLimit }
 
 // Enough for the highest limit, so that one that's raised still counts the earlier starts.
 const kept = 20
@@ -42,7 +41,7 @@ pub fn Starts.pass_second(edit self) {
   for edit age in @ages { age = min(age + 1, expired) }
 }
 
-pub fn Starts.seconds_until_allowed(self) -> Int { expired - @ages[max_per_hour - 1] }
+pub fn Starts.seconds_until_allowed(self, limit: StartLimit) -> Int { expired - @ages[limit - 1] }
 
 pub fn Starts.count_start(edit self) {
   for at in reverse 1..kept { @ages[at] = @ages[at - 1] }

@@ -20,7 +20,7 @@ pub type Simulation {
 // The caller provides the controller's memory.
 pub fn Simulation.new(setup: Setup) -> Simulation {
   var inbox = Inbox {}
-  controller = with Panel = edit inbox { Controller.boot() }
+  controller = with Panel = edit inbox { Controller.boot(setup.settings) }
   Simulation { site: Site.new(setup), controller, inbox }
 }
 
@@ -47,7 +47,7 @@ pub fn Simulation.switch_off(edit self, on_event: fn(Site, Event)) {
 // The controller loses all that it hasn't saved.
 fn Simulation.reset(edit self) {
   @inbox.events.push(:reset)
-  @controller = with Panel = edit @inbox { Controller.boot() }
+  @controller = with Panel = edit @inbox { Controller.boot(@site.setup.settings) }
 }
 
 fn Simulation.deliver_events(edit self, on_event: fn(Site, Event)) {

@@ -1,6 +1,7 @@
 // The simulated drive, pump, well and tank. The controller sees them only through its ports.
 import random
 import ../hardware { Drive, Float, Hertz, Reading, Speed, Watts }
+import ../settings { Settings }
 import ./fault { Fault, Kind, Offset }
 import ./referee { Observed, Referee }
 import ./tank { Tank }
@@ -25,6 +26,7 @@ const drought_water_table = 75.0
 const vortex_metres = 0.2
 
 pub data Setup {
+  settings: Settings = Settings {},
   water_table: F64 = 40.0,
   half_life: Duration = 45m,
   tank_litres: F64 = 5000.0,
@@ -38,9 +40,9 @@ pub data Setup {
 }
 
 pub type Site {
-  setup: Setup,
+  pub readonly setup: Setup,
   noise: random.Rng,
-  referee: Referee = Referee.new(),
+  referee: Referee,
   pub readonly well: Well,
   pub readonly tank: Tank,
 
@@ -60,6 +62,7 @@ pub fn Site.new(setup: Setup) -> Site {
   Site {
     setup,
     noise: random.new(setup.seed),
+    referee: Referee.new(setup.settings.starts_per_hour, setup.settings.backspin_seconds),
     well: Well.new(setup.water_table, setup.half_life),
     tank: Tank.new(setup.tank_litres),
   }

@@ -101,3 +101,26 @@ test "the site tells its referee of dry running, a full tank and a slow motor" {
   expect is_refused(Setup { ..no_demand, tank_litres: 100.0 })
   expect is_refused(Setup { ..no_demand, faults: [Fault { kind: :weak_supply, start: 0s }] })
 }
+
+test "the site holds the pump to the limits that were set" {
+  sim.allow_panics(1)
+  (settings, is_allowed) = each(
+    (Settings {}, true),
+    (Settings { starts_per_hour: 2 }, false),
+    (Settings { backspin_seconds: 180 }, false),
+  )
+
+  has_finished = tasks.isolated(() => {
+    var site = Site.new(Setup { ..no_demand, settings })
+    for _ in 0..3 {
+      site.run_for(:hz50, 10)
+      site.run_for(none, 150)
+    }
+
+    true
+  }) catch _ {
+    false
+  }
+
+  expect has_finished == is_allowed
+}
