@@ -36,7 +36,7 @@ pub fn Controller.boot(settings: Settings) -> Controller {
 
   Controller {
     interlock: Interlock.new(settings, record.starts),
-    pilot: Pilot.new(record.knowledge),
+    pilot: Pilot.new(settings, record.knowledge),
   }
 }
 

@@ -145,7 +145,7 @@ pub type Lifetime {
     :damaged => true
   }
 
-  claim @controller.interlock.settings == @settings
+  claim @controller.interlock.settings == @settings and @controller.pilot.settings == @settings
   claim @is_powered == (@controller.interlock.speed is not none)
   claim @controller.pilot.speed() == @controller.interlock.speed
   claim @controller.pilot.knowledge.rest.seconds_left() == max(@rest_end - @now, 0)

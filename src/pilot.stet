@@ -8,17 +8,16 @@ import ./reason { Reason }
 import ./record { Knowledge, runs_per_survey }
 import ./refill { Recovery, Refill }
 import ./run { Opening, Run }
+import ./settings { Settings }
 
 // Near the pump, it slows down, which is gentler on the well and makes the depth easier to read.
-const slow_depth = pump.intake_depth - 1200
-
-// This leaves room for the error in a depth, and for what's drawn before a run's first measurement.
-const rest_depth = pump.intake_depth - 400
+const slow_above_rest: Depth = 800
 
 // After a shorter stop, a full pipe doesn't show that the check valve is sound.
 const seconds_for_leak_to_show = 10 * 60
 
 pub type Pilot {
+  pub readonly settings: Settings,
   pub readonly knowledge: Knowledge,
   run: Run? = none,
   progress: Progress = Progress {},
@@ -43,10 +42,12 @@ data Progress {
 
 // The pump may have been repaired or replaced while the controller was off, so the saved curve is
 // checked, and only trusted for one more run. A motor that's a little different passes the check.
-pub fn Pilot.new(saved: Knowledge) -> Pilot {
+pub fn Pilot.new(settings: Settings, saved: Knowledge) -> Pilot {
   runs_until_survey = min(saved.runs_until_survey, 1)
-  Pilot { knowledge: Knowledge { ..saved, runs_until_survey } }
+  Pilot { settings, knowledge: Knowledge { ..saved, runs_until_survey } }
 }
+
+fn Pilot.rest_depth(self) -> Depth { 100 * @settings.rest_metres() }
 
 // A curve that's due to be surveyed again isn't used, since a wrong one could misjudge the very run
 // that would mend it.
@@ -82,15 +83,16 @@ pub fn Pilot.wish(edit self, reading: Reading?) -> Wish {
   claim @knowledge.rest.seconds_left() == max(old @knowledge.rest.seconds_left() - 1, 0)
   claim if @speed() is none { (result is :run(_)) == (@knowledge.rest.seconds_left() == 0) }
 
-  // It never goes on once it has measured the water at 56 m or deeper.
+  // It never goes on once it has measured the water within the margin of the pump, or deeper.
+  spec low = 100 * (old @settings.pump_metres - old @settings.margin_metres)
   claim if @progress.depth != old @progress.depth and @progress.depth is some(depth) {
-    (result == :stop(:low_water)) == (depth >= 5600)
+    (result == :stop(:low_water)) == (depth >= low)
   }
 
   // It only ends a run for something that it has seen.
   claim if old @run is some(run) and old @knowledge.rest.pause is none and result is :stop(reason) {
     match reason {
-      :low_water => @progress.depth is some(depth) and depth >= 5600
+      :low_water => @progress.depth is some(depth) and depth >= low
       :closed_valve =>
         reading is some(motor) and motor.hertz >= 45 and is_under(125, motor, (old self).shutoff())
       :odd_load => (old self).trusted_curve() is none and run.speed is :hz30
@@ -174,12 +176,12 @@ fn Pilot.follow_depth(edit self, depth: Depth) -> Wish {
   // By the run's first depth the motor's power is known, which the check valve is judged by.
   if @progress.depth is none { @judge_check_valve() }
   @progress.depth = depth
-  if depth >= rest_depth { return :stop(:low_water) }
+  if depth >= @rest_depth() { return :stop(:low_water) }
   @progress.has_found_water = true
   @knowledge.rest.note_water_found()
 
   // A run doesn't speed up again after this, so that noise can't make it hunt.
-  if depth >= slow_depth { @progress.has_slowed = true }
+  if depth >= @rest_depth() - slow_above_rest { @progress.has_slowed = true }
   :run(if @progress.has_slowed { :hz45 } else { :hz50 })
 }
 
@@ -203,7 +205,7 @@ fn Pilot.carry_over_refill(edit self, previous: Curve, learned: Curve) {
     // If the old curve was wrong, so were the depths that it gave.
     @knowledge.refill = Refill.new()
     @depth_at_stop = none
-  } else if learned.depth < rest_depth {
+  } else if learned.depth < @rest_depth() {
     // If the well is still low, the survey drew about as much as the rest brought back, and any
     // well would look slow.
     @learn_from_rest(previous, previous.depth_at(:hz45, learned.normal[Int(Speed.hz45)]))

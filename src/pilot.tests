@@ -40,8 +40,8 @@ fn Pilot.pump_for(edit self, time: Duration, metres: F64, load: F64 = 1.0) -> Wi
 }
 
 // A pilot in its first run, which has just surveyed the pump with the water at 40 m.
-fn surveyed() -> Pilot {
-  var pilot = Pilot.new(Knowledge {})
+fn surveyed(settings: Settings = Settings {}) -> Pilot {
+  var pilot = Pilot.new(settings, Knowledge {})
   pilot.start()
   expect pilot.pump_for(2m, 40.0) == :run(:hz50) and pilot.trusted_curve() is not none
   pilot
@@ -59,7 +59,7 @@ test "low water calls for a survey only if the run never found it any higher" {
 
 test "after a reset, it checks the motor at 30 Hz, and surveys at once if that's over 1% out" {
   (load, is_same) = each((0.98, false), (0.995, true), (1.005, true), (1.02, false))
-  var pilot = Pilot.new(surveyed().knowledge)
+  var pilot = Pilot.new(Settings {}, surveyed().knowledge)
   pilot.start()
   expect pilot.pump_for(56s, 40.0, load) == :run(:hz30)
   expect pilot.pump_for(16s, 40.0, load) == :run(:hz50)
@@ -71,7 +71,7 @@ test "after a reset, it checks the motor at 30 Hz, and surveys at once if that's
 }
 
 test "after a reset, a well that's already low gives no more water once it has been measured" {
-  var pilot = Pilot.new(surveyed().knowledge)
+  var pilot = Pilot.new(Settings {}, surveyed().knowledge)
   pilot.start()
   expect pilot.pump_for(56s, 57.0) == :run(:hz30)
   expect pilot.pump_for(16s, 57.0) == :stop(:low_water)
@@ -87,6 +87,16 @@ test "it slows at 48 m, doesn't speed up again in that run, and rests at 56 m" {
 
   pilot.start()
   expect pilot.pump_for(56s, 44.0) == :run(:hz50)
+}
+
+test "it rests at the pump's depth less the margin, and slows 8 m above that" {
+  (pump_metres, margin_metres, slows, rests) =
+    each((70, 3, 59.0, 67.0), (70, 10, 52.0, 60.0), (53, 3, 42.0, 50.0))
+  var pilot = surveyed(Settings { pump_metres, margin_metres })
+  expect pilot.pump_for(32s, slows - 0.3) == :run(:hz50)
+  expect pilot.pump_for(32s, slows + 0.3) == :run(:hz45)
+  expect pilot.pump_for(32s, rests - 0.3) == :run(:hz45)
+  expect pilot.pump_for(16s, rests + 0.3) == :stop(:low_water)
 }
 
 // Ends the run, and starts another after this long.
@@ -138,7 +148,7 @@ test "a curve lasts for 50 runs however they end, or for one after a reset" {
   reason = each(Reason.tank_full, Reason.low_water)
   var pilot = surveyed()
   if is_reset {
-    pilot = Pilot.new(pilot.knowledge)
+    pilot = Pilot.new(Settings {}, pilot.knowledge)
     pilot.start()
   }
 

@@ -6,9 +6,6 @@ const shutoff_head_metres = 110.0
 const metres_lost_per_flow_squared = 0.0172
 const flow_that_doubles_the_power = 75.0
 
-// Where the installer hung the pump.
-pub const intake_depth: Depth = 6000
-
 // How high above the ground the pipe empties into the tank.
 const outlet_metres = 8.0
 

@@ -5,7 +5,7 @@ import ../settings { Settings }
 import ./fault { Fault, Kind, Offset }
 import ./referee { Observed, Referee }
 import ./tank { Tank }
-import ./well { Well, intake_depth }
+import ./well { Well }
 
 // This pump at 50 Hz. Like a real one, it differs a little from its data sheet.
 const shutoff_head = 109.0
@@ -93,6 +93,7 @@ pub fn Site.pass_second(edit self) {
   target = if @has(:weak_supply) { min(asked, weak_supply_hertz) } else { asked }
   @hertz = target.clamp(@hertz - ramp_hertz_per_second, @hertz + ramp_hertz_per_second)
 
+  intake_depth = F64(@setup.settings.pump_metres)
   is_dry = target > 0 and @well.depth > intake_depth - vortex_metres * @noise.float()
   var litres = 0.0
   if target == 0 { @watts = 0 } else if is_dry { @spin_in_air() } else { litres = @pump() }

@@ -32,6 +32,14 @@ test "the load sags as the water falls, and collapses when the pump draws air" {
   expect site.well.depth > 59.7 and site.watts < 400
 }
 
+test "the pump draws air at the depth that it was set to hang at" {
+  pump_metres = each(45, 70)
+  settings = Settings { pump_metres }
+  var site = Site.new(Setup { ..no_demand, settings, half_life: 12h })
+  while site.seconds_dry == 0 { site.run_for(:hz50, 1) }
+  expect (site.well.depth - F64(pump_metres)).abs() < 0.3
+}
+
 // This joins the simulated pump to the claim on `Controller.tick`.
 test "in air, even the heaviest motor reads under 60% of the data sheet's no-flow power" {
   var site = Site.new(Setup { load: 1.15 })

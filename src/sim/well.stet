@@ -1,7 +1,5 @@
 // A simulated well. Depths are in metres below the ground.
 
-pub const intake_depth = 60.0
-
 // What the bore and the gravel around it hold.
 const litres_per_metre = 100.0
 
