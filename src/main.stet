@@ -2,11 +2,13 @@
 import cli
 import error
 import io
-import ./options { Command, Run }
+import ./options { Changes, Command, Run }
 import ./panel { Event }
 import ./record { Memory }
 import ./record_file { RecordFile }
 import ./report
+import ./settings { Settings }
+import ./settings_file
 import ./sim/simulation { Simulation }
 
 fn print_lines(lines: [Text]) {
@@ -18,12 +20,18 @@ fn log_event(options: Run, now: Int, event: Event) {
   if not options.quiet or event is :record_damaged { Console.print(report.event_line(now, event)) }
 }
 
-fn simulate_site(options: Run) {
-  var simulation = Simulation.new(options.setup())
+// Prints the lines that come before the record's summary, if the folder has been set up.
+fn print_settings_first(saved: Settings?) {
+  if saved is some(settings) { print_lines(report.settings_summary(settings) + [""]) }
+}
+
+fn simulate_site(options: Run, settings: Settings?) {
+  var simulation = Simulation.new(options.setup(settings else Settings {}))
   simulation.run_until(options.time.seconds(), (site, event) => log_event(options, site.now, event))
   simulation.switch_off((site, event) => log_event(options, site.now, event))
 
   if not options.quiet { Console.print("") }
+  print_settings_first(settings)
   match Memory.load() {
     :found(saved) => print_lines(report.record_summary(saved))
     :blank | :damaged => Console.print("The controller saved no record")
@@ -35,16 +43,30 @@ fn simulate_site(options: Run) {
 
 fn run(folder: Path, options: Run) {
   var file = RecordFile.open(folder)
-  with Memory = edit file { simulate_site(options) }
+
+  // The folder is locked by now, so no setup can change these during the run.
+  settings = settings_file.read(folder)
+  with Memory = edit file { simulate_site(options, settings) }
   if file.first_failure is some(failure) { fail failure }
 }
 
 fn show(folder: Path) {
+  settings = settings_file.read(folder)
   match record_file.read(folder) {
-    :found(saved) => print_lines(report.record_summary(saved))
-    :blank => fail error.other("there's no record in that folder")
+    :found(saved) => {
+      print_settings_first(settings)
+      print_lines(report.record_summary(saved))
+    }
+    :blank => {
+      found = settings else fail error.other("there's no record in that folder")
+      print_lines(report.settings_summary(found))
+    }
     :damaged => fail error.other("the record is damaged")
   }
+}
+
+fn set_up(folder: Path, changes: Changes) {
+  print_lines(report.settings_summary(settings_file.change(folder, changes)))
 }
 
 fn main() -> u8 {
@@ -52,6 +74,7 @@ fn main() -> u8 {
   match command {
     :run(folder, options) => run(folder.path(), options)
     :show(folder) => show(folder.path())
+    :setup(folder, changes) => set_up(folder.path(), changes)
   } catch e {
     return io.report(1, "wellpump: {e}")
   }

@@ -1,5 +1,6 @@
 // The command line.
 import cli
+import ./settings { MarginMetres, PumpMetres, Settings, StartLimit }
 import ./sim/fault { Fault, Offset }
 import ./sim/site { Setup }
 
@@ -10,17 +11,22 @@ type TankLitres = Int where it >= 500
 type DailyLitres = Int where it >= 0
 type LoadPercent = Int where 85 <= it <= 115
 
+type Backspin = Duration
+  where 1m <= it <= 30m and it.micros() % 1_000_000 == 0,
+    "has to be from 1m to 30m, in whole seconds"
+
 // Runs a simulated well pump, and rests the well before it runs dry.
 pub type Command =
-  | run(folder: cli.File, Run)  // run the pump, keeping the controller's record in FOLDER
-  | show(folder: cli.File)      // print the record that's in FOLDER
+  | run(folder: cli.File, Run)        // run the pump, keeping the controller's record in FOLDER
+  | show(folder: cli.File)            // print the settings and the record that are in FOLDER
+  | setup(folder: cli.File, Changes)  // change the settings that are kept in FOLDER
 
 pub Command is cli.Cli
 
 pub data Run {
   quiet: Bool,                   // print only the totals
   time: RunTime = 24h,           // how long to simulate, from midnight
-  water_table: WaterTable = 40,  // the depth of the rested water; the pump is at 60
+  water_table: WaterTable = 40,  // the depth of the rested water; the pump is at 60 if never set
   refill: HalfLife = 45m,        // how long the well takes to refill halfway
   tank: TankLitres = 5000,       // what the tank holds
   demand: DailyLitres = 20_000,  // what the village draws in a day
@@ -45,8 +51,9 @@ pub Run is cli.Cli {
   fault as "--fault FAULT"
 }
 
-pub fn Run.setup(self) -> Setup {
+pub fn Run.setup(self, settings: Settings) -> Setup {
   Setup {
+    settings,
     water_table: F64(@water_table),
     half_life: @refill,
     tank_litres: F64(@tank),
@@ -55,5 +62,34 @@ pub fn Run.setup(self) -> Setup {
     seed: @seed,
     faults: @fault,
     resets: @reset,
+  }
+}
+
+// An option that's left out keeps its value.
+pub data Changes {
+  pump_depth: PumpMetres?,  // where the pump hangs, from 45 to 70; 60 if never set
+  // the water left above the pump when it rests, from 3 to 10; 4 if never set
+  margin: MarginMetres?,
+  starts: StartLimit?,  // the most in any hour, from 2 to 20; 6 if never set
+  backspin: Backspin?,  // the wait before a restart, from 1m to 30m; 2m if never set
+}
+
+pub Changes is cli.Cli {
+  pump_depth as "--pump-depth METRES"
+  margin as "--margin METRES"
+  starts as "--starts N"
+  backspin as "--backspin TIME"
+}
+
+pub fn Changes.is_complete(self) -> Bool {
+  @pump_depth is not none and @margin is not none and @starts is not none and @backspin is not none
+}
+
+pub fn Changes.applied_to(self, earlier: Settings) -> Settings {
+  Settings {
+    pump_metres: @pump_depth else earlier.pump_metres,
+    margin_metres: @margin else earlier.margin_metres,
+    starts_per_hour: @starts else earlier.starts_per_hour,
+    backspin_seconds: @backspin?.seconds() else earlier.backspin_seconds,
   }
 }

@@ -1,6 +1,6 @@
 // All that the controller remembers across a reset.
 import bytes { Bytes }
-import crc
+import ./checksum
 import ./curve { Curve }
 import ./refill { Refill }
 import ./rest { Rest }
@@ -36,20 +36,9 @@ pub port Memory {
   save(record: Record) keeps within forever -> saved | failed
 }
 
-// Returns the record's bytes, followed by their checksum.
-pub fn encode(record: Record) -> List<u8> {
-  var encoded = bytes.encode(record)
-  encoded.put_le32(crc.crc32(0, encoded))
-  encoded
-}
+pub fn encode(record: Record) -> List<u8> { checksum.seal(bytes.encode(record)) }
 
-pub fn decode(encoded: [u8]) -> Record? {
-  body_size = encoded.size - 4
-  checksum = try encoded.le32(body_size)
-  body = encoded[..body_size]
-  if crc.crc32(0, body) != checksum { return none }
-  bytes.try_decode<Record>(body)
-}
+pub fn decode(encoded: [u8]) -> Record? { bytes.try_decode<Record>(try checksum.unseal(encoded)) }
 
 test "a record reads back" (record: Record) { expect decode(encode(record)) == record }
 

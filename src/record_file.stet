@@ -11,10 +11,14 @@ pub type RecordFile {
   pub readonly first_failure: io.Error? = none,
 }
 
-// Makes the folder if it's missing. Fails with :busy if another run is using it.
-pub fn RecordFile.open(folder: Path) -> RecordFile {
+// Makes the folder if it's missing. Fails with :busy if a run or a setup is using it.
+pub fn lock_folder(folder: Path) -> io.Lock {
   io.make_folders(folder)
-  lock = io.lock("{folder}/", wait: 0s)
+  io.lock("{folder}/", wait: 0s)
+}
+
+pub fn RecordFile.open(folder: Path) -> RecordFile {
+  lock = lock_folder(folder)
   RecordFile { folder, stored: read(folder), lock }
 }
 

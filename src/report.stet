@@ -6,6 +6,7 @@ import ./pump { Depth }
 import ./reason { Reason }
 import ./record { Record }
 import ./refill { Fit }
+import ./settings { Settings }
 import ./sim/site { Site }
 
 pub fn event_line(now: Int, event: Event) -> Text { "{timestamp(now)}  {describe(event)}" }
@@ -31,6 +32,16 @@ fn describe_stop(run: RunSummary) -> Text {
   water = if run.depth is some(depth) { ", water at {metres(depth)}" } else { "" }
   pumped = "{litres(F64(run.millilitres) / 1000.0)} in {span(run.seconds)}"
   "stopped: {run.reason.description} ({pumped}{water})"
+}
+
+pub fn settings_summary(settings: Settings) -> List<Text> {
+  [
+    "The controller's settings",
+    "  pump at       {settings.pump_metres} m",
+    "  rests at      {settings.rest_metres()} m",
+    "  starts        at most {settings.starts_per_hour} an hour",
+    "  backspin      {span(settings.backspin_seconds)}",
+  ]
 }
 
 pub fn record_summary(record: Record) -> List<Text> {

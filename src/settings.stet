@@ -1,4 +1,6 @@
 // What the installer tells the controller about its pump and well.
+import bytes { Bytes }
+import ./checksum
 
 pub type PumpMetres = Int where 45 <= it <= 70
 pub type MarginMetres = Int where 3 <= it <= 10
@@ -19,4 +21,23 @@ pub data Settings {
   backspin_seconds: BackspinSeconds = 120,
 }
 
+pub Settings is Bytes { is_saved = true }
+
 pub fn Settings.rest_metres(self) -> Int { @pump_metres - @margin_metres }
+
+pub fn encode(settings: Settings) -> List<u8> { checksum.seal(bytes.encode(settings)) }
+
+pub fn decode(encoded: [u8]) -> Settings? {
+  bytes.try_decode<Settings>(try checksum.unseal(encoded))
+}
+
+test "settings read back" (settings: Settings) { expect decode(encode(settings)) == settings }
+
+test "settings with a changed byte, or cut short, are refused" (settings: Settings, flipped: u8) {
+  for at in 0..encode(settings).size {
+    var encoded = encode(settings)
+    expect decode(encoded[..at]) is none
+    encoded[at] ^= max(flipped, 1)
+    expect decode(encoded) is none
+  }
+}
