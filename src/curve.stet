@@ -61,6 +61,9 @@ pub type SurveyStep = go_to(Speed) | learned(Curve) | rejected
 
 pub fn Survey.new() -> Survey { Survey {} }
 
+// The most that this motor's shutoff can be. It's none until the first step has been measured.
+pub fn Survey.highest_shutoff(self) -> Shutoff? { pump.highest_shutoff(@normal[Int(Speed.hz50)]) }
+
 pub fn Survey.add(edit self, speed: Speed, power: Deciwatts) -> SurveyStep {
   @normal[Int(speed)] = power
   if Speed.all.get(Int(speed) - 1) is some(slower) { return :go_to(slower) }

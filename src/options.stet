@@ -67,10 +67,10 @@ pub fn Run.setup(self, settings: Settings) -> Setup {
 
 // An option that's left out keeps its value.
 pub data Changes {
-  pump_depth: PumpMetres?,  // where the pump hangs, from 45 to 70; 60 if never set
-  // the water left above the pump when it rests, from 3 to 10; 4 if never set
+  pump_depth: PumpMetres?,  // where the pump hangs; 60 if never set
+  // the water left above the pump when it rests; 4 if never set
   margin: MarginMetres?,
-  starts: StartLimit?,  // the most in any hour, from 2 to 20; 6 if never set
+  starts: StartLimit?,  // the most in any hour; 6 if never set
   backspin: Backspin?,  // the wait before a restart, from 1m to 30m; 2m if never set
 }
 

@@ -55,19 +55,29 @@ fn Pilot.trusted_curve(self) -> Curve? {
   if @knowledge.runs_until_survey > 0 { @knowledge.curve } else { none }
 }
 
-// The data sheet tells the faults apart on any motor, and another motor's curve doesn't.
+fn Pilot.has_long_lift(self) -> Bool { @settings.pump_metres > pump.longest_short_lift_metres }
+
+// The data sheet tells the faults apart on any motor, and another motor's curve doesn't. But on a
+// long lift it only does so at full speed, so a survey's slower steps allow for a light motor.
 pub fn Pilot.shutoff(self) -> Shutoff {
   if @is_motor_checked and @trusted_curve() is some(trusted) {
     trusted.shutoff
+  } else if @has_long_lift() and @progress.survey.highest_shutoff() is some(highest) {
+    min(highest, pump.data_sheet_shutoff)
   } else {
     pump.data_sheet_shutoff
   }
 }
 
 // A run begins at the speed at which a low well ends it, so that the depths on either side of a
-// rest have the same error. A survey begins at full speed.
+// rest have the same error. A survey begins at full speed, and so does a long lift by a motor that
+// hasn't been checked.
 fn Pilot.starting_speed(self) -> Speed {
-  if @trusted_curve() is none { :hz50 } else { :hz45 }
+  if @trusted_curve() is none or (@has_long_lift() and not @is_motor_checked) {
+    :hz50
+  } else {
+    :hz45
+  }
 }
 
 // These are saved as soon as they change, since a run that a reset ends has no stop to save them.

@@ -19,7 +19,7 @@ pub type Shutoff = Int where 600 <= it <= 1000
 pub const data_sheet_shutoff: Shutoff = 800
 
 // The power rises with the flow. Spinning in air takes about 45% of the shutoff power for that
-// speed, and lifting water at a working speed takes at least 150%.
+// speed, and lifting water at a working speed takes at least 135%.
 pub type Load = air | no_flow | flow
 
 // The heaviest motor takes up to 57% of the data sheet's shutoff power in air. So anything under
@@ -38,6 +38,17 @@ pub fn classify(reading: Reading, shutoff: Shutoff) -> Load {
 
 // Whether this speed lifts water briskly from as deep as the pump's own intake.
 pub fn is_working_speed(speed: Speed) -> Bool { speed.hertz >= 45 }
+
+// Down to this depth, lifting water at 45 Hz takes 150% of the shutoff power, so the data sheet
+// tells it from a closed valve on any motor. At 70 m, the lightest motor takes no more to lift
+// water than the heaviest does against a closed valve. At 50 Hz they're always far apart.
+pub const longest_short_lift_metres = 60
+
+// Lifting water at 50 Hz takes at least 155% of the shutoff power, even from 70 m. Returns none if
+// no motor has the limit that this gives.
+pub fn highest_shutoff(full_speed_power: Deciwatts) -> Shutoff? {
+  Shutoff.of(10 * full_speed_power / 155)
+}
 
 pub fn is_lifting(speed: Speed, power: Deciwatts, shutoff: Shutoff) -> Bool {
   classify(Reading { hertz: speed.hertz, watts: power / 10 }, shutoff) is :flow

@@ -1,6 +1,7 @@
 // These tests run the real controller on the simulated site, whose referee checks every second.
 import ../reason { Reason }
 import ../record { Memory, Record, Stored }
+import ../settings { PumpMetres, Settings }
 import ./fault { Fault, Kind, Offset }
 
 type FakeMemory { stored: Stored }
@@ -523,4 +524,48 @@ test "whatever went wrong, the village gets water again once it's over" (
 
 test "an ordinary village gets all the water that it wants for three days" {
   expect run_site(Setup {}, 72h).site.tank.litres_short == 0.0
+}
+
+const deepest = Settings { pump_metres: 70, margin_metres: 3 }
+
+test "a light motor on a long lift isn't taken for a closed valve, in a survey or after a reset" {
+  setup = Setup { ..ample, settings: deepest, water_table: 63.0, half_life: 1m, load: 0.85 }
+  outcome = run_site(Setup { ..setup, resets: [10m] }, 20m)
+  expect outcome.stops() == [] and outcome.starts().size == 2 and outcome.surveys() == 1
+}
+
+// The record of a motor with this load, or else a blank one.
+fn learned_with(load: Percent?) -> Stored {
+  percent = load else return :blank
+  :found(run_site(Setup { load: F64(percent) / 100.0 }, 5m).record)
+}
+
+test "at every depth and load, on any record, air, low water and a closed valve are told apart" (
+  seed: Int,
+) {
+  set_time_limit(120s)
+  settings = Settings { pump_metres: each(45, 60, 61, 65, 70), margin_metres: 3 }
+  load = each(0.85, 1.0, 1.15)
+  stored = learned_with(each(none, some(85), some(115)))
+  for (above_pump, reason) in [
+    (-1.0, Reason.air),
+    (1.5, Reason.low_water),
+    (0.5, Reason.closed_valve),
+    (10.0, Reason.closed_valve),
+  ] {
+    water_table = F64(settings.pump_metres) - above_pump
+    var setup = Setup { ..ample, settings, water_table, half_life: 1m, load, seed }
+    if reason is :closed_valve { setup.faults.push(Fault { kind: :closed_valve, start: 0s }) }
+    expect run_site(setup, 8m, stored).stops().map(stop => stop.1) == [reason]
+  }
+}
+
+test "at every depth and load, a valve that closes at 45 Hz in a survey stops the pump in 5 s" (
+  village: Village,
+  pump_metres: PumpMetres,
+) {
+  var setup = village.setup(pump_metres - each(2, 10))
+  setup.settings = Settings { pump_metres }
+  setup.faults = [Fault { kind: :closed_valve, start: 3m }]
+  expect run_site(setup, 4m).stops() == [(3m + 5s, :closed_valve)]
 }
