@@ -43,6 +43,8 @@
 - The record that a run prints is the one that was saved, even if it ends in a power cut.
 - Each run in a row that finds no water doubles the next rest, up to 8 times. Once it's 8, a low
   well rests for at least 4 hours, in case the fit is wrong. No rest is over 6 hours.
+- A pump above 60 m draws more in each try. So after a run that found the water still low, its rest
+  is a fifteenth longer for each metre that it's raised.
 - The half-life is taken to be 30 minutes until it has been fitted. After 19 short rests in a row,
   one lasts three half-lives, to find the water table.
 - The survey is repeated every 50 runs, on the second run after a reset, and after air, a closed
@@ -51,7 +53,9 @@
   back above the depth at which the well is rested.
 - The first run after a reset slows to 30 Hz for 16 seconds, before it believes a depth. If the
   motor's power there is over 1% from the record's, the run goes on as a survey. Until then, air
-  and a closed valve are judged by the data sheet.
+  and a closed valve are judged by the data sheet. With a pump above 60 m or a margin of 3 m, the
+  limit is 0.5%.
+- A pump below 60 m begins its first run after a reset at 50 Hz, and not at 45.
 - The check valve is judged when a run first knows the depth. A leak's warning is cleared by a start
   with no surge after at least 10 minutes off.
 - The survey needs water that's too deep to lift at 30 Hz, and a motor near its data sheet. So the

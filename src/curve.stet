@@ -40,11 +40,12 @@ pub fn Curve.agrees_with(self, other: Curve) -> Bool {
   50 * (@shutoff - other.shutoff).abs() <= @shutoff
 }
 
-// Whether this power at the slowest speed is within 1% of the normal. A motor that's 1% heavier
-// makes the water seem about a metre and a half higher than it is.
-pub fn Curve.is_same_motor(self, slowest_power: Deciwatts) -> Bool {
+// Whether this power at the slowest speed is within 1% of the normal, or half that if there's
+// little room for error. A motor that's 1% heavier makes the water seem about a metre and a half
+// higher than it is.
+pub fn Curve.is_same_motor(self, slowest_power: Deciwatts, is_tight: Bool) -> Bool {
   normal = @normal[Int(Speed.hz30)]
-  100 * (slowest_power - normal).abs() <= normal
+  (slowest_power - normal).abs() <= normal / if is_tight { 200 } else { 100 }
 }
 
 // The water's depth, judged by how far the power has sagged from the normal at this speed. Going by

@@ -174,7 +174,7 @@ fn Pilot.learn_from_rest(edit self, measured_by: Curve, depth: Depth) {
 // first measurement gives the depth. Otherwise the run goes on as a survey.
 fn Pilot.check_motor(edit self, saved: Curve, power: Deciwatts) -> Wish {
   @is_motor_checked = true
-  if not saved.is_same_motor(power) {
+  if not saved.is_same_motor(power, @settings.is_tight()) {
     @knowledge.runs_until_survey = 0
     return :run(@starting_speed())
   }
@@ -237,7 +237,7 @@ pub fn Pilot.note_stop(edit self, reason: Reason) {
   @knowledge.stops[Int(reason)] += 1
   @depth_at_stop = @progress.depth
   @seconds_off = 0
-  @knowledge.rest.begin(reason, @knowledge.refill)
+  @knowledge.rest.begin(reason, @knowledge.refill, @settings)
   @knowledge.runs_until_survey = if @casts_doubt_on_curve(reason) {
     0
   } else {

@@ -70,6 +70,15 @@ test "after a reset, it checks the motor at 30 Hz, and surveys at once if that's
   for _ in 0..10 { expect pilot.pump_for(16s, 40.0, load) == :run(:hz50) }
 }
 
+test "with a raised pump or the smallest margin, the motor has to be within half a percent" {
+  (load, is_same) = each((0.99, false), (1.0, true), (1.006, false))
+  settings = each(Settings { pump_metres: 59 }, Settings { margin_metres: 3 })
+  var pilot = Pilot.new(settings, surveyed().knowledge)
+  pilot.start()
+  _ = pilot.pump_for(72s, 40.0, load)
+  expect (pilot.trusted_curve() is not none) == is_same
+}
+
 test "after a reset, a well that's already low gives no more water once it has been measured" {
   var pilot = Pilot.new(Settings {}, surveyed().knowledge)
   pilot.start()

@@ -2,6 +2,7 @@
 import bytes { Bytes }
 import ./reason { Reason }
 import ./refill { Refill }
+import ./settings { Settings }
 
 const shortest_refill = 10 * 60
 const longest_rest = 6 * 3600
@@ -45,7 +46,13 @@ fn usual_seconds(reason: Reason, refill: Refill) -> Int? {
   }
 }
 
-pub fn Rest.begin(edit self, reason: Reason, refill: Refill) {
+// Each try by a raised pump draws more, so a well that it finds still low needs longer to make that
+// up. At the highest, which is 15 m up, it gets twice as long.
+fn stretched(seconds: Int, settings: Settings) -> Int {
+  seconds + seconds * settings.metres_raised() / 15
+}
+
+pub fn Rest.begin(edit self, reason: Reason, refill: Refill, settings: Settings) {
   // The well and the motor get their rest, but the village never waits for a stop that did no harm.
   claim match reason {
     :air => @seconds_left() >= 20 * 60
@@ -57,7 +64,9 @@ pub fn Rest.begin(edit self, reason: Reason, refill: Refill) {
 
   usual = usual_seconds(reason, refill) else return
   least = if reason is :low_water and @doublings == 3 { rest_when_still_low } else { 1 }
-  @pause = Pause { reason, seconds_left: (usual << @doublings).clamp(least, longest_rest) }
+  var seconds = max(usual << @doublings, least)
+  if reason is :low_water and @doublings > 0 { seconds = stretched(seconds, settings) }
+  @pause = Pause { reason, seconds_left: min(seconds, longest_rest) }
   @doublings = min(@doublings + 1, 3)
 }
 

@@ -1,8 +1,14 @@
 import ./refill { Recovery }
 
-fn minutes_of_rest(edit rest: Rest, reason: Reason, refill: Refill, was_useful: Bool) -> Int {
+fn minutes_of_rest(
+  edit rest: Rest,
+  reason: Reason,
+  refill: Refill,
+  was_useful: Bool,
+  settings: Settings = Settings {},
+) -> Int {
   if was_useful { rest.note_water_found() }
-  rest.begin(reason, refill)
+  rest.begin(reason, refill, settings)
   (rest.pause?.seconds_left else 0) / 60
 }
 
@@ -50,4 +56,17 @@ test "after 19 short rests comes one that's three times as long" {
   (count, minutes) = each((18, 32), (19, 96))
   var rest = Rest.new()
   expect minutes_of_rest(edit rest, :low_water, refilled_in(1920, count), true) == minutes
+}
+
+test "under a raised pump, a well that's still low rests for up to twice as long" {
+  (pump_metres, expected) =
+    each((45, [30, 120, 240, 360]), (57, [30, 72, 144, 288]), (70, [30, 60, 120, 240]))
+  var rest = Rest.new(), minutes = List<Int>()
+  for _ in 0..4 {
+    minutes.push(minutes_of_rest(edit rest, :low_water, Refill.new(), false, Settings {
+      pump_metres,
+    }))
+  }
+
+  expect minutes == expected
 }

@@ -25,6 +25,15 @@ pub Settings is Bytes { is_saved = true }
 
 pub fn Settings.rest_metres(self) -> Int { @pump_metres - @margin_metres }
 
+// How much higher the pump hangs than usual. A higher pump lifts more, so it draws the well further
+// down before a depth is known, and an error in the power shifts that depth by more.
+pub fn Settings.metres_raised(self) -> Size { max(Settings {}.pump_metres - @pump_metres, 0) }
+
+// Whether there may be less room than usual for an error in a depth.
+pub fn Settings.is_tight(self) -> Bool {
+  @metres_raised() > 0 or @margin_metres < Settings {}.margin_metres
+}
+
 pub fn encode(settings: Settings) -> List<u8> { checksum.seal(bytes.encode(settings)) }
 
 pub fn decode(encoded: [u8]) -> Settings? {

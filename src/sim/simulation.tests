@@ -569,3 +569,21 @@ test "at every depth and load, a valve that closes at 45 Hz in a survey stops th
   setup.faults = [Fault { kind: :closed_valve, start: 3m }]
   expect run_site(setup, 4m).stops() == [(3m + 5s, :closed_valve)]
 }
+
+test "a slow well that's 3 m above the pump doesn't run dry, however high the pump hangs" {
+  pump_metres = each(45, 52, 60, 70)
+  settings = Settings { pump_metres }
+  setup = Setup { settings, water_table: F64(pump_metres - 3), half_life: 12h }
+  expect run_site(setup, 48h).site.seconds_dry == 0
+}
+
+test "at the smallest margin, a motor that's 1% heavier still leaves room below the water" (
+  seed: Int,
+) {
+  pump_metres = each(45, 60, 70)
+  settings = Settings { pump_metres, margin_metres: 3 }
+  setup = Setup { ..thirsty, settings, water_table: F64(pump_metres - 10), half_life: 12h, seed }
+  learned = run_site(setup, 5m).record
+  outcome = run_site(Setup { ..setup, load: 1.01, seed: ~seed }, 1h, stored: :found(learned))
+  expect outcome.site.well.deepest < F64(pump_metres - 1)
+}
