@@ -25,3 +25,11 @@ expect_text out '6 starts in the last hour'
 
 "$PROGRAM" run --help > out
 expect_text out usage
+
+# Lowering the pump gives a village with a low water table its water, even with a light motor.
+"$PROGRAM" setup deep --pump-depth 70 --margin 3 --starts 20 --backspin 1m > out
+"$PROGRAM" run deep --for 7d --quiet --water-table 55 --demand 40000 --load 85 > out
+expect_text out 'rests at      67 m'
+expect_text out 'ran dry for   0 s'
+test "$(sed -n 's/^  delivered *\(.*\) L$/\1/p' out | tr -d ,)" -gt 100000
+test "$(grep -c 'a valve is closed' out)" -eq 0

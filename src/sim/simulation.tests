@@ -297,13 +297,21 @@ fn Village.setup(self, water_table: Int) -> Setup {
   }
 }
 
+// Tries both the usual settings and these. The water table moves with the pump, so that it's as far
+// above it as it would be above one at 60 m, but it's never higher than the command allows.
+fn Village.installed(self, water_table: Int, drawn: Settings) -> Setup {
+  settings = each(Settings {}, drawn)
+  Setup { ..@setup(max(water_table + settings.pump_metres - 60, 35)), settings }
+}
+
 test "whatever goes wrong, the motor's rules hold and no fault is mistaken for another" (
   village: Village,
+  settings: Settings,
   water_table: Metres,
   troubles: List<Trouble>,
   resets: List<Minute>,
 ) {
-  var setup = village.setup(water_table)
+  var setup = village.installed(water_table, settings)
   for minute in resets { setup.resets.push(1m * minute) }
   for trouble in troubles {
     start = 1m * trouble.start + 1s * Int(trouble.second)
@@ -322,8 +330,9 @@ test "whatever goes wrong, the motor's rules hold and no fault is mistaken for a
 test "with nothing wrong, a well never runs dry, and only a full tank or low water stops it" (
   village: Village,
   water_table: HealthyMetres,
+  settings: Settings,
 ) {
-  outcome = run_site(village.setup(water_table), 10h)
+  outcome = run_site(village.installed(water_table, settings), 10h)
   expect outcome.site.seconds_dry == 0 and outcome.site.litres_delivered > 200.0
   expect outcome.stops().all(stop => stop.1 is :tank_full | :low_water)
 }
@@ -333,9 +342,10 @@ test "whichever motor the record came from, each stop gives the true reason" (
   water_table: HealthyMetres,
   earlier: (Village, HealthyMetres),
   is_valve_closed: Bool,
+  settings: Settings,
 ) {
   learned = run_site(earlier.0.setup(earlier.1), 5m).record
-  var setup = village.setup(water_table)
+  var setup = village.installed(water_table, settings)
   if is_valve_closed { setup.faults.push(Fault { kind: :closed_valve, start: 0s }) }
 
   for entry in run_site(setup, 2h, stored: :found(learned)).entries {
@@ -344,7 +354,7 @@ test "whichever motor the record came from, each stop gives the true reason" (
     expect run.reason is :closed_valve | :tank_full | :low_water
 
     // A motor that's within 1% passes as the same, which adds to the usual error in a depth.
-    if run.reason is :low_water { expect entry.depth > 51.5 }
+    if run.reason is :low_water { expect entry.depth > F64(setup.settings.rest_metres()) - 4.5 }
   }
 }
 
@@ -354,8 +364,9 @@ test "whenever a valve closes in a survey, a curve that's kept has the true dept
   village: Village,
   water_table: HealthyMetres,
   length: BriefSeconds,
+  pump_metres: PumpMetres,
 ) {
-  var setup = village.setup(water_table)
+  var setup = village.installed(water_table, Settings { pump_metres })
   for second in 0..120 {
     setup.faults = [Fault { kind: :closed_valve, start: 2m + 1s * second, length: 1s * length }]
     for entry in run_site(setup, 5m).entries {
@@ -372,8 +383,13 @@ test "however a run's first minute goes, a leak is only reported if there is one
   half_life: QuickMinutes,
   has_record: Bool,
   length: u8,
+  pump_metres: PumpMetres,
 ) {
-  var setup = Setup { ..village.setup(water_table), half_life: 1m * half_life }
+  var setup = Setup {
+    ..village.installed(water_table, Settings { pump_metres }),
+    half_life: 1m * half_life,
+  }
+
   stored: Stored = if has_record { :found(run_site(setup, 5m).record) } else { :blank }
   for kind in Kind.all.filter(kind => kind is not :leak) {
     for second in 90..180 by 5 {
@@ -387,11 +403,12 @@ test "a pipe that has drained is reported, whatever the well, the motor and the 
   village: Village,
   water_table: HealthyMetres,
   earlier: Village?,
+  pump_metres: PumpMetres,
 ) {
   stored: Stored =
     earlier.map(other => Stored.found(run_site(other.setup(40), 5m).record)) else :blank
 
-  var setup = village.setup(water_table)
+  var setup = village.installed(water_table, Settings { pump_metres })
   setup.faults = [
     Fault { kind: :leak, start: 0s },
     Fault { kind: :power_cut, start: 0s, length: 8m },
@@ -477,18 +494,23 @@ fn Outcome.most_runs_cut_short(self) -> Int {
 test "through resets and faults, on any old record, a healthy well is rested before it runs dry" (
   village: Village,
   water_table: HealthyMetres,
-  earlier: (Village, Metres, Hours),
+  earlier: (Village, Metres, Hours, Settings),
+  settings: Settings,
   mishaps: Mishaps,
   resets: Resets,
 ) {
-  set_time_limit(120s)
-  (earlier_village, earlier_table, hours) = earlier
-  learned = run_site(earlier_village.setup(earlier_table), 1h * hours + 5m).record
+  set_time_limit(300s)
+  (earlier_village, earlier_table, hours, earlier_settings) = earlier
+  learned = run_site(
+    Setup { ..earlier_village.setup(earlier_table), settings: earlier_settings },
+    1h * hours + 5m,
+  ).record
 
-  // A healthy well's water table stays within 52 m, even in a dry season.
-  var setup = village.setup(water_table)
+  // A healthy well's water table stays 8 m above the pump, even in a dry season.
+  var setup = village.installed(water_table, settings)
+  is_high = setup.water_table <= F64(setup.settings.pump_metres - 16)
   mild = mishaps.filter(
-    mishap => mishap.kind is not :drought and (mishap.kind is not :dry_season or water_table <= 44)
+    mishap => mishap.kind is not :drought and (mishap.kind is not :dry_season or is_high)
   )
   setup.add_mishaps(mild, resets)
 
@@ -509,11 +531,16 @@ test "whatever went wrong, the village gets water again once it's over" (
   water_table: HealthyMetres,
   mishaps: Mishaps,
   resets: Resets,
+  settings: Settings,
 ) {
-  set_time_limit(120s)
+  set_time_limit(300s)
+
+  // A well only has water to spare if it stands 4 m above where it's rested, as 52 m is above 56.
+  var setup = Setup { ..village.installed(water_table, settings), tank_litres: 1.0e9 }
+  setup.water_table = min(setup.water_table, F64(setup.settings.rest_metres() - 4))
+  if setup.water_table < 35.0 { return }
 
   // The mishaps are over in 12 hours, and the well recovers from a drought in the next 12.
-  var setup = Setup { ..village.setup(water_table), tank_litres: 1.0e9 }
   setup.half_life = min(setup.half_life, 2h)
   setup.add_mishaps(mishaps, resets)
   before = run_site(setup, 24h).site.litres_delivered
@@ -586,4 +613,25 @@ test "at the smallest margin, a motor that's 1% heavier still leaves room below 
   learned = run_site(setup, 5m).record
   outcome = run_site(Setup { ..setup, load: 1.01, seed: ~seed }, 1h, stored: :found(learned))
   expect outcome.site.well.deepest < F64(pump_metres - 1)
+}
+
+test "at any depth, even with a drained pipe, a well is rested near the depth that was set" (
+  seed: Int,
+) {
+  settings = Settings { pump_metres: each(45, 70), margin_metres: 3 }
+  setup = Setup {
+    ..thirsty,
+    settings,
+    water_table: F64(settings.pump_metres - 7),
+    load: each(0.85, 1.15),
+    seed,
+    faults: [Fault { kind: :leak, start: 0s }],
+  }
+
+  outcome = run_site(setup, 3h)
+  expect outcome.stops().size >= 2
+  for entry in outcome.entries {
+    :stopped(run) = entry.event else continue
+    expect run.reason == :low_water and is_near(100 * settings.rest_metres(), entry.depth)
+  }
 }
