@@ -51,8 +51,9 @@ fn run(folder: Path, options: Run) {
 }
 
 fn show(folder: Path) {
+  stored = record_file.read(folder)
   settings = settings_file.read(folder)
-  match record_file.read(folder) {
+  match stored {
     :found(saved) => {
       print_settings_first(settings)
       print_lines(report.record_summary(saved))

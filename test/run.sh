@@ -33,3 +33,14 @@ expect_text out 'rests at      67 m'
 expect_text out 'ran dry for   0 s'
 test "$(sed -n 's/^  delivered *\(.*\) L$/\1/p' out | tr -d ,)" -gt 100000
 test "$(grep -c 'a valve is closed' out)" -eq 0
+
+# A setup is refused while a run is using the folder.
+"$PROGRAM" run used --for 3650d --quiet > out &
+running=$!
+trap 'kill "$running"' EXIT
+while [ ! -e used/record ]; do sleep 0.1; done
+status=0
+"$PROGRAM" setup used --starts 3 2> refusal || status=$?
+test "$status" -eq 1
+expect_text refusal busy
+test ! -e used/settings
