@@ -68,10 +68,9 @@ pub fn Run.setup(self, settings: Settings) -> Setup {
 // An option that's left out keeps its value.
 pub data Changes {
   pump_depth: PumpMetres?,  // where the pump hangs; 60 if never set
-  // the water left above the pump when it rests; 4 if never set
-  margin: MarginMetres?,
-  starts: StartLimit?,  // the most in any hour; 6 if never set
-  backspin: Backspin?,  // the wait before a restart, from 1m to 30m; 2m if never set
+  margin: MarginMetres?,    // the water left above the pump at a rest; 4 if never set
+  starts: StartLimit?,      // the most in any hour; 6 if never set
+  backspin: Backspin?,      // the wait before a restart, from 1m to 30m; 2m if never set
 }
 
 pub Changes is cli.Cli {

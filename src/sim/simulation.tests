@@ -193,9 +193,18 @@ test "a motor that has become even a little heavier doesn't run the well dry" (s
 }
 
 test "a well that has become far slower than its fit isn't drawn down a little at a time" {
-  quick = Setup { water_table: 54.0, half_life: 5m, tank_litres: 500.0, daily_demand: 60_000.0 }
+  settings = each(Settings {}, Settings { pump_metres: 45, margin_metres: 3 }, deepest)
+  pump = F64(settings.pump_metres)
+  quick = Setup {
+    settings,
+    water_table: pump - 6.0,
+    half_life: 5m,
+    tank_litres: 500.0,
+    daily_demand: 60_000.0,
+  }
+
   learned = run_site(quick, 24h).record
-  slow = Setup { water_table: each(53.0, 55.0), half_life: 12h }
+  slow = Setup { settings, water_table: pump - each(7.0, 5.0), half_life: 12h }
   expect run_site(slow, 48h, stored: :found(learned)).site.seconds_dry == 0
 }
 
