@@ -3,6 +3,10 @@
 ## Open questions
 - Should deleted settings be treated like damaged ones? A folder with no settings file is taken
   never to have been set up, so the pump is then run as one at 60 m, with 6 starts and 2 minutes.
+- Is a raised pump rested reliably enough? Each try at 45 m draws a quarter more than at 60 m, which
+  longer rests mostly make up for. But a well whose rested water is 1 m above the pump still gives
+  air more often, and so can one at 4 m whose runs are cut short. Closing that gap would take a
+  shorter survey.
 
 ## Rules that always hold
 1. When the float says that the tank is full, the pump stops at once.
