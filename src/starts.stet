@@ -2,7 +2,6 @@
 //
 // The controller has no calendar clock. It keeps the age of each recent start, and ages them only
 // for the seconds that it's awake. So an age can be too low, after a reset, but never too high.
-import arrays
 import bytes { Bytes }
 import ./settings { StartLimit }
 
@@ -24,7 +23,9 @@ pub Starts is Bytes {
   // same if they have all expired or the history was lost, and that wait has to hold at any limit.
   fn upgrade(take old: StartsV1) -> Starts {
     earlier = if old.ages[0] == old.ages[5] { old.ages[5] } else { expired }
-    Starts { ages: arrays.filled_by(at => old.ages.get(at) else earlier) }
+    var ages: [Age; kept] = [earlier; kept]
+    for at, age in old.ages { ages[at] = age }
+    Starts { ages }
   }
 }
 
