@@ -1,18 +1,13 @@
 # Notes
 
 ## Open questions
-- Should deleted settings be treated like damaged ones? A folder with no settings file is taken
-  never to have been set up, so the pump is then run as one at 60 m, with 6 starts and 2 minutes.
-- Is a raised pump rested reliably enough? Each try at 45 m draws a quarter more than at 60 m, which
-  longer rests mostly make up for. But a well whose rested water is 1 m above the pump still gives
-  air more often, and so can one at 4 m whose runs are cut short. Closing that gap would take a
-  shorter survey.
+None.
 
 ## Rules that always hold
 1. When the float says that the tank is full, the pump stops at once.
 2. When the motor's load says that the pump is running dry, it stops at once.
 3. The pump never starts when that would put more starts in the last hour than the limit then set,
-   through any resets and changes of settings.
+   through any resets, clears and changes of settings.
 4. The motor never lingers below 30 Hz. It has 3 seconds to get there, and is stopped if it falls
    back.
 5. The motor never restarts until it has been still for the backspin wait then set, even after a
@@ -25,6 +20,8 @@
    rest or loses anything that has been learned or counted.
 9. The pump doesn't run on damaged settings.
 10. At every pump depth and motor load, air, low water and a closed valve are told apart.
+11. A `clear` takes effect whole or not at all, even if it's killed. It never shortens a rest for low
+    water or air.
 
 ## Other rules
 - Each run of the command is a reset of the controller. The site starts afresh at midnight, with a
@@ -34,9 +31,11 @@
   a power cut ends isn't counted among the stops.
 - A start that can't be saved doesn't happen. A rest is saved as the pump stops, and if that fails,
   it's tried again every second. Only a reset before it has been saved, or a damaged record, can
-  cut a rest short.
+  cut short a rest for low water or air. A `clear` ends any other.
 - A damaged record is reported and replaced. Its learning is lost, and the pump stays off for an
-  hour, whatever the start limit is or becomes. `show` on a damaged record prints no settings.
+  hour, whatever the start limit is or becomes. A `clear` replaces it without a report, and the hour
+  is still waited. `show` on a damaged record prints no settings.
+- A `clear` in a folder that has settings but no record says that there's no record.
 - A `setup` with no options sets a folder up with the values that it already goes by.
 - A run that saved no record prints the settings just before the line that says so.
 - A low well rests for at least 10 minutes. After air, the rest is twice as long as for a low well.
@@ -46,7 +45,8 @@
   reported, so that its rest isn't skipped.
 - The record that a run prints is the one that was saved, even if it ends in a power cut.
 - Each run in a row that finds no water doubles the next rest, up to 8 times. Once it's 8, a low
-  well rests for at least 4 hours, in case the fit is wrong. No rest is over 6 hours.
+  well rests for at least 4 hours, in case the fit is wrong. No rest is over 6 hours. A `clear`
+  starts the doubling over, even if it leaves a rest going.
 - A pump above 60 m draws more in each try. So after a run that found the water still low, its rest
   is a fifteenth longer for each metre that it's raised.
 - The half-life is taken to be 30 minutes until it has been fitted. After 19 short rests in a row,
