@@ -30,6 +30,19 @@ pub Record is Bytes { is_saved = true }
 
 pub type Stored = blank | found(Record) | damaged
 
+// The record to go on with after a repair, or none if there's no record to clear. The starts are
+// kept, since the limit on them holds whatever is done to the record.
+pub fn Stored.cleared(self) -> Record? {
+  match self {
+    :found(saved) => Record {
+      starts: saved.starts,
+      knowledge: Knowledge { rest: saved.knowledge.rest.cleared() },
+    }
+    :damaged => Record { starts: Starts.used_up() }
+    :blank => none
+  }
+}
+
 // The controller's non-volatile memory. A save that fails leaves either the old record or the new.
 pub port Memory {
   load() readonly -> Stored

@@ -1,8 +1,23 @@
-// These records were saved by the last build that kept only six starts.
 import codec
 import ./refill { Fit }
 import ./rest { Pause }
 
+test "a clear keeps the starts and a rest for the well, and nothing else" (record: Record) {
+  cleared = Stored.found(record).cleared() else panic("there was a record")
+  expect cleared.starts == record.starts
+  expect cleared.knowledge == Knowledge { rest: cleared.knowledge.rest }
+  expect cleared.knowledge.rest.doublings == 0
+  if record.knowledge.rest.pause is some(pause) and pause.reason is :low_water | :air {
+    expect cleared.knowledge.rest.pause == pause
+  }
+}
+
+test "a damaged record is cleared with every start used up, and a blank one isn't cleared" {
+  expect Stored.damaged.cleared() == Record { starts: Starts.used_up() }
+  expect Stored.blank.cleared() is none
+}
+
+// These records were saved by the last build that kept only six starts.
 fn old_record(base64: Str) -> Record {
   decode(codec.from_base64(base64) else panic("not base64")) else panic("it doesn't open")
 }

@@ -72,6 +72,12 @@ pub fn Rest.begin(edit self, reason: Reason, refill: Refill, settings: Settings)
 
 pub fn Rest.note_water_found(edit self) { @doublings = 0 }
 
+// A repair can mend a valve or a motor, but it doesn't bring the water back any sooner.
+pub fn Rest.cleared(self) -> Rest {
+  is_mended = @pause?.reason is some(:closed_valve | :odd_load | :too_slow)
+  Rest { pause: if is_mended { none } else { @pause } }
+}
+
 pub fn Rest.pass_second(edit self) {
   claim @seconds_left() == max((old self).seconds_left() - 1, 0)
 

@@ -70,3 +70,26 @@ test "under a raised pump, a well that's still low rests for up to twice as long
 
   expect minutes == expected
 }
+
+test "a clear ends a rest for the valve or the motor, and leaves one for the well as it was" {
+  (reason, seconds_left) = each(
+    (Reason.closed_valve, 0),
+    (Reason.odd_load, 0),
+    (Reason.too_slow, 0),
+    (Reason.low_water, 30 * 60 - 1),
+    (Reason.air, 60 * 60 - 1),
+  )
+
+  var rest = Rest.new()
+  rest.begin(reason, Refill.new(), Settings {})
+  rest.pass_second()
+  expect (rest.cleared().pause?.seconds_left else 0) == seconds_left
+}
+
+test "tries before a clear don't lengthen the rests after it" {
+  reason = each(Reason.closed_valve, Reason.low_water, Reason.air)
+  var rest = Rest.new()
+  for _ in 0..4 { rest.begin(reason, Refill.new(), Settings {}) }
+  rest = rest.cleared()
+  expect minutes_of_rest(edit rest, :low_water, Refill.new(), false) == 30
+}
