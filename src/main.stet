@@ -11,6 +11,8 @@ import ./settings { Settings }
 import ./settings_file
 import ./sim/simulation { Simulation }
 
+const no_record = "there's no record in that folder"
+
 fn print_lines(lines: [Text]) {
   for line in lines { Console.print(line) }
 }
@@ -59,7 +61,7 @@ fn show(folder: Path) {
       print_lines(report.record_summary(saved))
     }
     :blank => {
-      found = settings else fail error.other("there's no record in that folder")
+      found = settings else fail error.other(no_record)
       print_lines(report.settings_summary(found))
     }
     :damaged => fail error.other("the record is damaged")
@@ -70,12 +72,18 @@ fn set_up(folder: Path, changes: Changes) {
   print_lines(report.settings_summary(settings_file.change(folder, changes)))
 }
 
+fn clear(folder: Path) {
+  if not record_file.clear(folder) { fail error.other(no_record) }
+  Console.print("The record was cleared")
+}
+
 fn main() -> u8 {
   command = cli.read<Command>("wellpump") catch e { return cli.report(e) }
   match command {
     :run(folder, options) => run(folder.path(), options)
     :show(folder) => show(folder.path())
     :setup(folder, changes) => set_up(folder.path(), changes)
+    :clear(folder) => clear(folder.path())
   } catch e {
     return io.report(1, "wellpump: {e}")
   }

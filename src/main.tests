@@ -1,7 +1,7 @@
 // These tests run the real main on a simulated machine.
 import server/scenarios {
-  CommandResult, check_all_or_nothing, check_concurrent, read_file_bytes, remove_file, run_command,
-  set_disk_fault, write_file,
+  CommandResult, check_all_or_nothing, check_concurrent, main_host, read_file_bytes, remove_file,
+  run_command, set_disk_fault, write_file,
 }
 import ./sim/fault { Kind }
 
@@ -486,5 +486,137 @@ test "a setup can't share a folder with a run, or with another setup" with scena
     )
 
     check_concurrent(first, second, busy: ["busy"])
+  })
+}
+
+fn expect_cleared(folder: Str) { expect_output("clear {folder}", "The record was cleared") }
+
+test "a clear forgets the old pump, and keeps the settings and the well's rest" with scenarios {
+  with_tool(() => {
+    expect_output(
+      "setup v --starts 8",
+      """
+        The controller's settings
+          pump at       60 m
+          rests at      56 m
+          starts        at most 8 an hour
+          backspin      2 min
+        """,
+    )
+
+    expect_output(
+      "run v --for 130m --tank 50000 --fault leak@30m -q",
+      """
+        The controller's settings
+          pump at       60 m
+          rests at      56 m
+          starts        at most 8 an hour
+          backspin      2 min
+
+        The controller's record, from all runs
+          pumped        about 3,689 L
+          normal power  173/359/645/991/1427 W at 30/35/40/45/50 Hz
+          refills       halfway to 41.3 m in 38 min
+          check valve   leaking
+          resting       28 min 4 s more: the water is low
+          stopped       2 times: the water is low
+
+        The simulated site, after 2 h 10 min
+          delivered     3,681 L
+          demand unmet  0 L
+          lowest water  56.0 m
+          ran dry for   0 s
+        """,
+    )
+
+    expect_cleared("v")
+    expect_output(
+      "show v",
+      """
+        The controller's settings
+          pump at       60 m
+          rests at      56 m
+          starts        at most 8 an hour
+          backspin      2 min
+
+        The controller's record, from all runs
+          pumped        about 0 L
+          normal power  not learned yet
+          refills       not learned yet
+          check valve   no leak seen
+          resting       28 min 4 s more: the water is low
+        """,
+    )
+  })
+}
+
+test "a clear ends the rest for a closed valve, and the next run is a survey" with scenarios {
+  with_tool(() => {
+    expect_output(
+      "run w --for 4h --fault closed-valve@0s -q",
+      """
+        The controller's record, from all runs
+          pumped        about 0 L
+          normal power  not learned yet
+          refills       not learned yet
+          check valve   no leak seen
+          resting       1 h 12 min more: no water is moving, so a valve is closed
+          stopped       6 times: no water is moving, so a valve is closed
+
+        The simulated site, after 4 h
+          delivered     0 L
+          demand unmet  0 L
+          lowest water  40.0 m
+          ran dry for   0 s
+        """,
+    )
+
+    expect_cleared("w")
+    expect_output(
+      "run w --for 10m",
+      """
+        day 1 00:02:00  started
+        day 1 00:04:00  learned the normal power: 173/359/645/991/1427 W at 30/35/40/45/50 Hz
+        day 1 00:10:00  stopped: the controller was switched off (425 L in 7 min 59 s, water at 44.8 m)
+
+        The controller's record, from all runs
+          pumped        about 425 L
+          normal power  173/359/645/991/1427 W at 30/35/40/45/50 Hz
+          refills       not learned yet
+          check valve   no leak seen
+          stopped       1 time: the controller was switched off
+
+        The simulated site, after 10 min
+          delivered     428 L
+          demand unmet  0 L
+          lowest water  44.0 m
+          ran dry for   0 s
+        """,
+    )
+  })
+}
+
+test "with no record, a clear says so and creates nothing" with scenarios {
+  with_tool(() => {
+    no_record = CommandResult {
+      exit_code: 1,
+      stderr: "wellpump: there's no record in that folder\n",
+    }
+
+    expect run_command("clear nowhere") == no_record
+    expect not main_host().edit_disk(disk => disk.is_folder("nowhere"))
+
+    _ = printed_by("setup well")
+    expect main_host().edit_disk(disk => disk.is_folder("well"))
+    expect run_command("clear well") == no_record
+    expect read_file_bytes("well/record") is none
+  })
+}
+
+test "a clear takes no options" with scenarios {
+  with_tool(() => {
+    totals = printed_by("run well --for 5m -q")
+    expect run_command(each("clear", "clear well --quiet", "clear well other")).exit_code == 2
+    expect printed_by("show well")[1] == totals[1]
   })
 }

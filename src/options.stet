@@ -20,6 +20,7 @@ pub type Command =
   | run(folder: cli.File, Run)        // run the pump, keeping the controller's record in FOLDER
   | show(folder: cli.File)            // print the settings and the record that are in FOLDER
   | setup(folder: cli.File, Changes)  // change the settings that are kept in FOLDER
+  | clear(folder: cli.File)           // clear the record that's in FOLDER, after a repair
 
 pub Command is cli.Cli
 

@@ -11,10 +11,13 @@ pub type RecordFile {
   pub readonly first_failure: io.Error? = none,
 }
 
-// Makes the folder if it's missing. Fails with :busy if a run or a setup is using it.
+// Fails with :busy if a run, a setup or a clear is using the folder.
+fn lock_existing(folder: Path) -> io.Lock { io.lock("{folder}/", wait: 0s) }
+
+// The same, but makes the folder if it's missing.
 pub fn lock_folder(folder: Path) -> io.Lock {
   io.make_folders(folder)
-  io.lock("{folder}/", wait: 0s)
+  lock_existing(folder)
 }
 
 pub fn RecordFile.open(folder: Path) -> RecordFile {
@@ -27,11 +30,21 @@ pub fn read(folder: Path) -> Stored {
   if record.decode(encoded) is some(found) { :found(found) } else { :damaged }
 }
 
+fn write(folder: Path, latest: Record) { io.save("{folder}/record", record.encode(latest)) }
+
+// Returns false, and creates nothing, if there's no record.
+pub fn clear(folder: Path) -> Bool {
+  _lock = lock_existing(folder) catch io.Error { reason: :missing, .. } { return false }
+  cleared = read(folder).cleared() else return false
+  write(folder, cleared)
+  true
+}
+
 pub RecordFile is Memory {
   fn load(self) -> Stored { @stored }
 
   fn save(edit self, latest: Record) -> Memory.save {
-    io.save("{@folder}/record", record.encode(latest)) catch e {
+    write(@folder, latest) catch e {
       if @first_failure is none { @first_failure = e }
       return :failed
     }

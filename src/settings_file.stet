@@ -15,7 +15,7 @@ pub fn read(folder: Path) -> Settings? {
   found
 }
 
-// Returns the new settings. Fails with :busy if a run is using the folder.
+// Returns the new settings. Fails with :busy if a run or a clear is using the folder.
 pub fn change(folder: Path, changes: Changes) -> Settings {
   _lock = record_file.lock_folder(folder)
   earlier = if changes.is_complete() { none } else { read(folder) }
