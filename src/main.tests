@@ -620,3 +620,132 @@ test "a clear takes no options" with scenarios {
     expect printed_by("show well")[1] == totals[1]
   })
 }
+
+test "starts before a clear still count toward the limit" with scenarios {
+  with_tool(() => {
+    for _ in 0..6 {
+      expect printed_by("run well --for 3m")[0] == "day 1 00:02:00  started"
+      expect_cleared("well")
+    }
+
+    expect printed_by("run well --for 1h")[..2] == [
+      "day 1 00:02:00  waiting 42 min 1 s: 6 starts in the last hour",
+      "day 1 00:44:01  started",
+    ]
+  })
+}
+
+const cleared_lines: List<Text> = [
+  "The controller's record, from all runs",
+  "  pumped        about 0 L",
+  "  normal power  not learned yet",
+  "  refills       not learned yet",
+  "  check valve   no leak seen",
+]
+
+test "a clear mends a damaged record, and the pump still stays off for an hour" with scenarios {
+  with_tool(() => {
+    write_file("well/record", each("", "not a record"))
+    for _ in 0..each(1, 2) { expect_cleared("well") }
+    expect printed_by("show well") == cleared_lines
+
+    _ = printed_by("setup well --starts 20")
+    expect printed_by("run well --for 2h")[..2]
+      == ["day 1 00:02:00  waiting 58 min: 20 starts in the last hour", "day 1 01:00:00  started"]
+  })
+}
+
+test "a clear ends the rest after a senseless survey or a weak supply" with scenarios {
+  with_tool(() => {
+    (fault, resting) = each(
+      ("closed-valve@195s+1m", "9 min 1 s more: the load doesn't fit the pump's data sheet"),
+      ("weak-supply@4m", "4 min 2 s more: the motor can't hold its speed"),
+    )
+
+    expect printed_by("run well --for 5m --fault {fault}").has("  resting       {resting}")
+    expect_cleared("well")
+    expect printed_by("show well") == cleared_lines
+    expect printed_by("run well --for 3m")[0] == "day 1 00:02:00  started"
+  })
+}
+
+test "a rest for air goes on after a clear, but the next one isn't doubled" with scenarios {
+  with_tool(() => {
+    _ = printed_by("run well --for 10m --water-table 65")
+    expect_cleared("well")
+    expect printed_by("run well --for 1h --water-table 65")[..3] == [
+      "day 1 00:52:02  started",
+      "day 1 00:52:04  stopped: the pump is drawing air (0 L in 2 s)",
+      "day 1 00:52:04  resting for 1 h",
+    ]
+  })
+}
+
+test "after a clear, a new pump is learned just as it would be in a new folder" with scenarios {
+  with_tool(() => {
+    // The old pump's last start is over an hour ago when this ends.
+    _ = printed_by("run old --for 9h --refill 2h --fault leak@0s --fault silent-drive@5h")
+    expect_cleared("old")
+    site = "--for 6h --load 110 --refill 20m"
+    expect printed_by("run old {site}") == printed_by("run new {site}")
+  })
+}
+
+test "a clear works on sound, damaged or missing settings, and leaves them so" with scenarios {
+  with_tool(() => {
+    _ = printed_by("run well --for 5m")
+    match each(0..3) {
+      0 => { _ = printed_by("setup well {all_four}") }
+      1 => write_file("well/settings", "not settings")
+      else => {}
+    }
+
+    settings = read_file_bytes("well/settings")
+    expect_cleared("well")
+    expect read_file_bytes("well/settings") == settings
+    _ = printed_by("setup well {all_four}")
+    expect printed_by("show well") == all_four_lines + [""] + cleared_lines
+  })
+}
+
+test "a clear that can't read or save the record says so, and changes nothing" with scenarios {
+  with_tool(() => {
+    _ = printed_by("run well --for 5m")
+    record = read_file_bytes("well/record")
+    if each(true, false) {
+      set_disk_fault(:full)
+    } else {
+      main_host().edit_disk(disk => disk.denied.push("well/record"))
+    }
+
+    refused = run_command("clear well")
+    expect refused.exit_code == 1 and refused.stdout == ""
+    expect refused.stderr.contains("well/record")
+    expect read_file_bytes("well/record") == record
+  })
+}
+
+test "whatever kills a clear or fails its disk, it takes effect whole or not at all"
+    with scenarios {
+  with_tool(() => {
+    _ = printed_by("setup well {all_four}")
+    _ = printed_by("run well --for 10m --fault closed-valve@5m")
+    if each(false, true) { write_file("well/record", "not a record") }
+    check_all_or_nothing("clear well", reads: ["show well"])
+  })
+}
+
+test "a clear can't share a folder with a run, a setup or another clear" with scenarios {
+  with_tool(() => {
+    _ = printed_by("run well --for 5m")
+    (first, second) = each(
+      ("run well --for 3m", "clear well"),
+      ("clear well", "run well --for 3m"),
+      ("setup well --starts 9", "clear well"),
+      ("clear well", "setup well --starts 9"),
+      ("clear well", "clear well"),
+    )
+
+    check_concurrent(first, second, busy: ["busy"])
+  })
+}

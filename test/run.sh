@@ -18,6 +18,18 @@ expect_text out 'the tank is full'
 expect_text out 'the water is low'
 expect_text out 'a valve is closed'
 
+# A clear forgets that month, and makes no folder where there's none.
+"$PROGRAM" clear month > out
+"$PROGRAM" show month > out
+expect_text out 'about 0 L'
+expect_text out 'no leak seen'
+test "$(grep -c stopped out)" -eq 0
+status=0
+"$PROGRAM" clear nowhere 2> refusal || status=$?
+test "$status" -eq 1
+expect_text refusal 'no record'
+test ! -e nowhere
+
 # Seven runs of three minutes get only six starts between them.
 for _ in 1 2 3 4 5 6 7; do "$PROGRAM" run short --for 3m; done > out
 test "$(grep -c '  started$' out)" -eq 6
@@ -34,7 +46,7 @@ expect_text out 'ran dry for   0 s'
 test "$(sed -n 's/^  delivered *\(.*\) L$/\1/p' out | tr -d ,)" -gt 100000
 test "$(grep -c 'a valve is closed' out)" -eq 0
 
-# A setup is refused while a run is using the folder.
+# A setup or a clear is refused while a run is using the folder.
 "$PROGRAM" run used --for 3650d --quiet > out &
 running=$!
 trap 'kill "$running"' EXIT
@@ -44,3 +56,7 @@ status=0
 test "$status" -eq 1
 expect_text refusal busy
 test ! -e used/settings
+status=0
+"$PROGRAM" clear used 2> refusal || status=$?
+test "$status" -eq 1
+expect_text refusal busy
