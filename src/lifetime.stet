@@ -2,9 +2,9 @@
 // this module.
 //
 // A Lifetime runs the real controller, and keeps the true history beside it. Its claims hold after
-// any series of seconds, resets and changes of settings, with any inputs. A reset in the middle of
-// a tick is covered too, since it leaves the same state as a tick whose save fails, followed by a
-// reset.
+// any series of seconds, resets, clears and changes of settings, with any inputs. A reset in the
+// middle of a tick is covered too, since it leaves the same state as a tick whose save fails,
+// followed by a reset.
 import ./controller { Controller }
 import ./hardware { Drive, Float, Speed }
 import ./interlock { Sensed, is_under }
@@ -119,7 +119,7 @@ pub type Lifetime {
   // one.
   last_setback: Int,
 
-  // When the controller last found its record damaged.
+  // When the controller, or a clear, last found the record damaged.
   last_damage: Int? = none,
 
   // The reason that the panel gave for the latest stop, and when the rest that it showed is over.
@@ -151,6 +151,11 @@ pub type Lifetime {
   claim @controller.pilot.knowledge.rest.seconds_left() == max(@rest_end - @now, 0)
   claim if @now < @rest_end and @controller.last_saved is not none {
     holds_rest(@stored, @rest_end - @now)
+  }
+
+  claim if @controller.pilot.knowledge.rest.pause is some(pause) { @last_stop == pause.reason }
+  claim if @stored is :found(saved) and saved.knowledge.rest.pause is some(pause) {
+    @last_stop == pause.reason and not @is_powered
   }
 
   claim @last_setback <= @now
@@ -330,5 +335,33 @@ pub fn Lifetime.reset(
   @is_powered = false
   @last_moving = @now
   @last_setback = @now
+  @rest_end = @now + (@controller.pilot.knowledge.rest.pause?.seconds_left else 0)
+}
+
+// The record is cleared while the controller is off, and it then boots. A clear that's killed, or
+// can't save, either comes to the same or is just a reset.
+pub fn Lifetime.clear(edit self) {
+  claim @starts == old @starts and @settings == old @settings and @now == old @now
+
+  // **A clear doesn't shorten a rest for low water or air that's in the record.**
+  spec left = old @rest_end - old @now
+  claim if old @last_stop is some(:low_water | :air) and holds_rest(old @stored, left) {
+    @rest_end - @now >= left and holds_rest(@stored, left)
+  }
+
+  // **It ends a rest for the valve or the motor.**
+  claim if old @last_stop is some(:closed_valve | :odd_load | :too_slow) { @rest_end == @now }
+
+  // **It adds no wait to a sound record, and mends a damaged one,** whose hour is still waited.
+  claim match old @stored {
+    :found(saved) => @rest_end - @now <= saved.knowledge.rest.seconds_left()
+      and @controller.interlock.starts == saved.starts
+    :blank => @stored is :blank
+    :damaged => @stored is :found(_) and @last_damage == @now
+  }
+
+  @reset(0, is_record_damaged: false)
+  if @stored.cleared() is some(cleared) { @stored = :found(cleared) }
+  @controller = boot(@settings, @stored)
   @rest_end = @now + (@controller.pilot.knowledge.rest.pause?.seconds_left else 0)
 }

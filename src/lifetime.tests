@@ -100,12 +100,23 @@ test "after damage the pump stays off for an hour, even if the limit is raised m
   expect lifetime.starts == [3601]
 }
 
+test "a clear leaves the rest after air, and ends the one after a motor that's too slow" {
+  (sensed, next_start) = each((dry, 122 + 3600), (still, 124 + 121))
+  var lifetime = Lifetime.new()
+  lifetime.wait_for_start()
+  while lifetime.is_powered { lifetime.pass_second(sensed, :works, :works) }
+  lifetime.clear()
+  lifetime.wait_for_start()
+  expect lifetime.starts == [121, next_start]
+}
+
 type Step =
   | start
   | read(Sensed, seconds: u8, SaveFate)
   | follow_speed(Watts, seconds: u8, SaveFate)
   | reset(is_record_damaged: Bool, Settings?)
   | switch_off(SaveFate)
+  | clear
 
 type Steps = List<Step> where it.size <= 20
 
@@ -127,6 +138,7 @@ test "no readings make the controller panic, or keep the pump off for over six h
       }
       :reset(is_record_damaged, settings) => lifetime.reset(0, is_record_damaged, settings)
       :switch_off(fate) => lifetime.switch_off(fate)
+      :clear => lifetime.clear()
     }
   }
 

@@ -33,6 +33,20 @@ pub type Stored = blank | found(Record) | damaged
 // The record to go on with after a repair, or none if there's no record to clear. The starts are
 // kept, since the limit on them holds whatever is done to the record.
 pub fn Stored.cleared(self) -> Record? {
+  claim (result is none) == (self is :blank)
+
+  // Nothing of the old pump is left, and a survey is due.
+  claim if result?.knowledge is some(known) {
+    known.curve is none
+      and known.runs_until_survey == 0
+      and known.refill == Refill.new()
+      and known.refill.fit is none
+      and not known.is_check_valve_leaking
+      and known.millilitres == 0
+      and known.stops == [0; 8]
+      and known.rest.doublings == 0
+  }
+
   match self {
     :found(saved) => Record {
       starts: saved.starts,
