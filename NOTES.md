@@ -20,8 +20,8 @@ None.
    rest or loses anything that has been learned or counted.
 9. The pump doesn't run on damaged settings.
 10. At every pump depth and motor load, air, low water and a closed valve are told apart.
-11. A `clear` takes effect whole or not at all, even if it's killed. It never shortens a rest for low
-    water or air.
+11. A `clear` takes effect whole or not at all, even if it's killed. It never shortens a rest for
+    low water or air.
 
 ## Other rules
 - Each run of the command is a reset of the controller. The site starts afresh at midnight, with a
