@@ -74,3 +74,95 @@ settled are no worse than it says.
   settings of a pump at 45 m let the controller draw the water down to 56 m, with no warning.
 - **A leak only warns.** With a 500 L tank, the pump ran on it for a week, and the record counted 8%
   more water than was delivered.
+
+## 2027-01-09, at 9f3d55c
+
+A second look at the same code, so the three bugs above still stand. There are five more, of which
+the first three cost water or lose a record. None is a fault in the stops for air or a full tank.
+Each example begins in a new folder, and the braces need bash.
+
+### Tried
+
+- 3,000 generated villages for 40 days with no fault, and 2,500 for 10 days with a lasting leak or
+  a daily power cut. No sound survey was rejected, no leak was called mended, and a leak was only
+  missed if the pump never started again.
+- 2,000 pairs of runs, between which the demand, the well, the motor, the tank or the settings
+  changed, comparing the second with a new folder. No well with 4 m over the pump gave air.
+- 2,000 records written by the build from before there were settings. Each gave the same output in
+  both builds, through three more runs with faults and resets.
+- Resets every 2 to 6 hours for a month, signals, and a folder that's moved, deleted or relinked
+  during a run.
+
+### Bugs
+
+**1. With a reset every few hours, every rest becomes three times as long, and stays so.**
+
+    wellpump run v --for 30d --refill 1h --reset={4..716..4}h
+
+- Right: NOTES.md says that after 19 short rests, *one* lasts three half-lives. The others should
+  last one, which is about an hour here. A reset is only meant to add up to 15 minutes.
+- Seen: from day 14 15:58:28, all 99 rests are `3 h 3 min`, and the refill is never fitted again.
+  The village's water falls from 14,700 L a day to 11,100 L, with no warning. Nine of seeds 1 to 10
+  end that way, two of them from day 2. A long rest with no reset in it ends it.
+- It needs no `--reset`. Repeat `run v --for 2h --tank 50000` 60 times, and the last 24 rests are
+  `1 h 54 min`, where they had been 38 minutes.
+
+**2. The six-hour rests of the last review's bug 1 need no dry spell.** A rise in the water table
+between two runs is enough, so a fix should be tried on this too.
+
+    wellpump run v --for 20d --water-table 52 --refill 2h --seed 9
+    wellpump run v --for 365d --water-table 46 --refill 2h --seed 9
+
+- Right: the fit moves to about 46 m and 2 hours. In a new folder the second run delivers
+  1,892,849 L.
+- Seen: 1,184,632 L. After a year it still prints `halfway to 23.4 m in 15 h 39 min` and `resting
+  for 6 h`. Of seeds 1 to 10, it sticks with 7 and 9.
+
+**3. If its folder is replaced, a run overwrites the record that's now there.**
+
+    wellpump run north --for 1m
+    wellpump run south --for 6h --water-table 65
+    ln -s north v
+    wellpump run v --for 90d --quiet & sleep 1; ln -sfn south v; wait
+    wellpump show south
+
+- Right: south keeps its three stops for air, and the 1 h 2 min left of its rest. The run should go
+  on in north, or fail. README.md lets only one command use a folder at a time, and only a reset
+  before it's saved, damage or a clear may cut a rest short.
+- Seen: the run exits 0, and south's record has been replaced by north's, with 1,793,174 L, no stops
+  for air and a 13-minute rest for low water. It happened 3 times in 3.
+- It needs no link. During `run v --for 365d`, start over with `rm -r v`, `setup v --pump-depth 45`
+  and `run v --for 1h --water-table 50`. Both commands are let in, and the old run, which still goes
+  by a pump at 60 m, then overwrites the new record and its rest for air. It does exit 1, but only
+  says that the record was missing.
+
+**4. A quick well's half-life drifts to hours.** This one is minor, as it cost little water.
+
+    wellpump run v --for 35d --refill 2m --demand 3000 --seed 19
+
+- Right: README.md says that a quick well that's only ever given long rests keeps the first guess of
+  30 minutes. Every rest here is over 5 hours.
+- Seen: `refills halfway to 41.1 m in 3 h 45 min`, for a well that takes 2 minutes. Of 120 such
+  wells, 8 were fitted at over an hour on day 90.
+
+**5. A year with regular power cuts is slow.** This one is minor too.
+
+    wellpump run v --for 365d --quiet --fault=power-cut@{6..8760..12}h+2h
+
+- Right: README.md gives 10 to 20 seconds for a year, and it takes 17 without the cuts.
+- Seen: 91 seconds. With one cut a night, four times as many days took nine times as long.
+
+### For the owner to decide
+
+These are gaps that README.md or NOTES.md names, and that the last review didn't try.
+
+- **A drive that keeps dropping out** cuts runs short, as frequent resets do. With one silent second
+  in every 170, a 12-hour well with 10 m over the pump gave air 5 times in a day. With 20 starts an
+  hour, a 1-minute backspin and a reset every 2 minutes, it was 6.
+- **Time without power isn't rest.** With `--for 2d --refill 4h --fault power-cut@18h+12h`, the well
+  had stood for 15 hours when the power came back at 06:00, but the pump waited until 07:07.
+- **Restoring an older record** dropped an hour's rest for air, with no warning. The pump started
+  after 2 minutes, and drew air.
+- **Depths read about a metre too deep,** which starves a well that's just above the depth at which
+  it's rested. `--for 7d --water-table 55 --refill 1m` delivers 4,943 L and leaves 132,632 L unmet,
+  though the water never falls below 55.5 m.
