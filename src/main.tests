@@ -749,3 +749,193 @@ test "a clear can't share a folder with a run, a setup or another clear" with sc
     check_concurrent(first, second, busy: ["busy"])
   })
 }
+
+test "air under the highest pump earns twice the lengthened rest" with scenarios {
+  with_tool(() => {
+    expect_output(
+      "setup v --pump-depth 45",
+      """
+        The controller's settings
+          pump at       45 m
+          rests at      41 m
+          starts        at most 6 an hour
+          backspin      2 min
+        """,
+    )
+
+    expect_output(
+      "run v --for 12h --water-table 50",
+      """
+        day 1 00:02:00  started
+        day 1 00:02:02  stopped: the pump is drawing air (0 L in 2 s)
+        day 1 00:02:02  resting for 1 h
+        day 1 01:02:02  started
+        day 1 01:02:04  stopped: the pump is drawing air (0 L in 2 s)
+        day 1 01:02:04  resting for 4 h
+        day 1 05:02:04  started
+        day 1 05:02:06  stopped: the pump is drawing air (0 L in 2 s)
+        day 1 05:02:06  resting for 6 h
+        day 1 11:02:06  started
+        day 1 11:02:08  stopped: the pump is drawing air (0 L in 2 s)
+        day 1 11:02:08  resting for 6 h
+
+        The controller's settings
+          pump at       45 m
+          rests at      41 m
+          starts        at most 6 an hour
+          backspin      2 min
+
+        The controller's record, from all runs
+          pumped        about 0 L
+          normal power  not learned yet
+          refills       not learned yet
+          check valve   no leak seen
+          resting       5 h 2 min more: the pump is drawing air
+          stopped       4 times: the pump is drawing air
+
+        The simulated site, after 12 h
+          delivered     0 L
+          demand unmet  7,100 L
+          lowest water  50.0 m
+          ran dry for   8 s
+        """,
+    )
+  })
+}
+
+test "air under a pump that's raised a little earns twice the lengthened rest" with scenarios {
+  with_tool(() => {
+    expect_output(
+      "setup v --pump-depth 54",
+      """
+        The controller's settings
+          pump at       54 m
+          rests at      50 m
+          starts        at most 6 an hour
+          backspin      2 min
+        """,
+    )
+
+    expect_output(
+      "run v --for 12h --water-table 60",
+      """
+        day 1 00:02:00  started
+        day 1 00:02:02  stopped: the pump is drawing air (0 L in 2 s)
+        day 1 00:02:02  resting for 1 h
+        day 1 01:02:02  started
+        day 1 01:02:04  stopped: the pump is drawing air (0 L in 2 s)
+        day 1 01:02:04  resting for 2 h 48 min
+        day 1 03:50:04  started
+        day 1 03:50:06  stopped: the pump is drawing air (0 L in 2 s)
+        day 1 03:50:06  resting for 5 h 36 min
+        day 1 09:26:06  started
+        day 1 09:26:08  stopped: the pump is drawing air (0 L in 2 s)
+        day 1 09:26:08  resting for 6 h
+
+        The controller's settings
+          pump at       54 m
+          rests at      50 m
+          starts        at most 6 an hour
+          backspin      2 min
+
+        The controller's record, from all runs
+          pumped        about 0 L
+          normal power  not learned yet
+          refills       not learned yet
+          check valve   no leak seen
+          resting       3 h 26 min more: the pump is drawing air
+          stopped       4 times: the pump is drawing air
+
+        The simulated site, after 12 h
+          delivered     0 L
+          demand unmet  7,100 L
+          lowest water  60.0 m
+          ran dry for   8 s
+        """,
+    )
+  })
+}
+
+test "a dry well's rests double up to six hours" with scenarios {
+  with_tool(() => {
+    expect_output(
+      "run v --for 14h --water-table 65",
+      """
+        day 1 00:02:00  started
+        day 1 00:02:02  stopped: the pump is drawing air (0 L in 2 s)
+        day 1 00:02:02  resting for 1 h
+        day 1 01:02:02  started
+        day 1 01:02:04  stopped: the pump is drawing air (0 L in 2 s)
+        day 1 01:02:04  resting for 2 h
+        day 1 03:02:04  started
+        day 1 03:02:06  stopped: the pump is drawing air (0 L in 2 s)
+        day 1 03:02:06  resting for 4 h
+        day 1 07:02:06  started
+        day 1 07:02:08  stopped: the pump is drawing air (0 L in 2 s)
+        day 1 07:02:08  resting for 6 h
+        day 1 13:02:08  started
+        day 1 13:02:10  stopped: the pump is drawing air (0 L in 2 s)
+        day 1 13:02:10  resting for 6 h
+
+        The controller's record, from all runs
+          pumped        about 0 L
+          normal power  not learned yet
+          refills       not learned yet
+          check valve   no leak seen
+          resting       5 h 2 min more: the pump is drawing air
+          stopped       5 times: the pump is drawing air
+
+        The simulated site, after 14 h
+          delivered     0 L
+          demand unmet  8,900 L
+          lowest water  65.0 m
+          ran dry for   10 s
+        """,
+    )
+  })
+}
+
+test "air in a quick well earns twice the four-hour least, up to six hours" with scenarios {
+  with_tool(() => {
+    expect_output(
+      "run v --for 14h --refill 8m --water-table 52 --demand 100000 --fault drought@52m",
+      """
+        day 1 00:02:00  started
+        day 1 00:04:00  learned the normal power: 173/275/565/924/1362 W at 30/35/40/45/50 Hz
+        day 1 00:18:24  stopped: the water is low (618 L in 16 min 24 s, water at 56.0 m)
+        day 1 00:18:24  resting for 30 min
+        day 1 00:48:24  started
+        day 1 00:49:20  the well refills halfway to 52.7 m in 16 min
+        day 1 00:53:20  stopped: the water is low (192 L in 4 min 56 s, water at 56.5 m)
+        day 1 00:53:20  resting for 16 min
+        day 1 01:09:20  started
+        day 1 01:09:22  stopped: the pump is drawing air (0 L in 2 s)
+        day 1 01:09:22  resting for 1 h 4 min
+        day 1 02:13:22  started
+        day 1 02:13:24  stopped: the pump is drawing air (0 L in 2 s)
+        day 1 02:13:24  resting for 2 h 8 min
+        day 1 04:21:24  started
+        day 1 04:21:26  stopped: the pump is drawing air (0 L in 2 s)
+        day 1 04:21:26  resting for 6 h
+        day 1 10:21:26  started
+        day 1 10:21:28  stopped: the pump is drawing air (0 L in 2 s)
+        day 1 10:21:28  resting for 6 h
+
+        The controller's record, from all runs
+          pumped        about 810 L
+          normal power  173/275/565/924/1362 W at 30/35/40/45/50 Hz
+          refills       halfway to 52.7 m in 16 min
+          check valve   no leak seen
+          resting       2 h 21 min more: the pump is drawing air
+          stopped       2 times: the water is low
+          stopped       4 times: the pump is drawing air
+
+        The simulated site, after 14 h
+          delivered     815 L
+          demand unmet  53,685 L
+          lowest water  75.0 m
+          ran dry for   8 s
+        """,
+    )
+  })
+}
