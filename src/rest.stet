@@ -70,6 +70,17 @@ pub fn Rest.begin(edit self, reason: Reason, refill: Refill, settings: Settings)
   @doublings = min(@doublings + 1, 3)
 }
 
+// The program doesn't call this. It's here for its claim.
+pub fn air_earns_twice_low_water(before: Rest, refill: Refill, settings: Settings) -> Bool {
+  claim result
+
+  var low = copy before, dry = copy before
+  low.begin(:low_water, refill, settings)
+  dry.begin(:air, refill, settings)
+  low.pause is some(for_low)
+    and dry.pause == Pause { reason: :air, seconds_left: min(2 * for_low.seconds_left, 6 * 3600) }
+}
+
 pub fn Rest.note_water_found(edit self) { @doublings = 0 }
 
 // A repair can mend a valve or a motor, but it doesn't bring the water back any sooner.
