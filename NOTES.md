@@ -22,6 +22,7 @@ None.
 10. At every pump depth and motor load, air, low water and a closed valve are told apart.
 11. A `clear` takes effect whole or not at all, even if it's killed. It never shortens a rest for
     low water or air.
+12. Air earns exactly twice the rest that low water would have at that stop, up to 6 hours.
 
 ## Other rules
 - Each run of the command is a reset of the controller. The site starts afresh at midnight, with a
@@ -38,9 +39,8 @@ None.
 - A `clear` in a folder that has settings but no record says that there's no record.
 - A `setup` with no options sets a folder up with the values that it already goes by.
 - A run that saved no record prints the settings just before the line that says so.
-- A low well rests for at least 10 minutes. After air, the rest is twice as long as for a low well.
-  After a closed valve or a survey that makes no sense it's 10 minutes, and after a motor that can't
-  hold its speed, 5.
+- A low well rests for at least 10 minutes. After a closed valve or a survey that makes no sense
+  it's 10 minutes, and after a motor that can't hold its speed, 5.
 - If the float rises in the same second as another reason to stop, the other is the one that's
   reported, so that its rest isn't skipped.
 - The record that a run prints is the one that was saved, even if it ends in a power cut.

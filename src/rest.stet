@@ -36,20 +36,16 @@ fn refill_seconds(refill: Refill) -> Int {
   max(refill.half_life() * if is_long_rest_due { 3 } else { 1 }, shortest_refill)
 }
 
-fn usual_seconds(reason: Reason, refill: Refill) -> Int? {
-  match reason {
-    :low_water => refill_seconds(refill)
-    :air => 2 * refill_seconds(refill)
-    :closed_valve | :odd_load => 10 * 60
-    :too_slow => 5 * 60
-    :tank_full | :no_answer | :switched_off => none
-  }
-}
-
 // Each try by a raised pump draws more, so a well that it finds still low needs longer to make that
 // up. At the highest, which is 15 m up, it gets twice as long.
 fn stretched(seconds: Int, settings: Settings) -> Int {
   seconds + seconds * settings.metres_raised() / 15
+}
+
+fn Rest.seconds_for_low_water(self, refill: Refill, settings: Settings) -> Int {
+  least = if @doublings == 3 { rest_when_still_low } else { 1 }
+  seconds = max(refill_seconds(refill) << @doublings, least)
+  if @doublings > 0 { stretched(seconds, settings) } else { seconds }
 }
 
 pub fn Rest.begin(edit self, reason: Reason, refill: Refill, settings: Settings) {
@@ -62,10 +58,14 @@ pub fn Rest.begin(edit self, reason: Reason, refill: Refill, settings: Settings)
     :tank_full | :no_answer | :switched_off => @pause == old @pause
   }
 
-  usual = usual_seconds(reason, refill) else return
-  least = if reason is :low_water and @doublings == 3 { rest_when_still_low } else { 1 }
-  var seconds = max(usual << @doublings, least)
-  if reason is :low_water and @doublings > 0 { seconds = stretched(seconds, settings) }
+  seconds = match reason {
+    :low_water => @seconds_for_low_water(refill, settings)
+    :air => 2 * @seconds_for_low_water(refill, settings)
+    :closed_valve | :odd_load => (10 * 60) << @doublings
+    :too_slow => (5 * 60) << @doublings
+    :tank_full | :no_answer | :switched_off => return
+  }
+
   @pause = Pause { reason, seconds_left: min(seconds, longest_rest) }
   @doublings = min(@doublings + 1, 3)
 }
