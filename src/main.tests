@@ -939,3 +939,38 @@ test "air in a quick well earns twice the four-hour least, up to six hours" with
     )
   })
 }
+
+test "power cuts may overlap, and come in any order" with scenarios {
+  with_tool(() => {
+    expect_output(
+      "run v --for 5h --water-table 65 --fault power-cut@2h+30m --fault power-cut@30m+20m --fault power-cut@40m+20m --fault power-cut@130m+5m",
+      """
+        day 1 00:02:00  started
+        day 1 00:02:02  stopped: the pump is drawing air (0 L in 2 s)
+        day 1 00:02:02  resting for 1 h
+        day 1 01:00:00  the controller was reset
+        day 1 01:46:02  started
+        day 1 01:46:04  stopped: the pump is drawing air (0 L in 2 s)
+        day 1 01:46:04  resting for 2 h
+        day 1 02:30:00  the controller was reset
+        day 1 04:29:59  started
+        day 1 04:30:01  stopped: the pump is drawing air (0 L in 2 s)
+        day 1 04:30:01  resting for 4 h
+
+        The controller's record, from all runs
+          pumped        about 0 L
+          normal power  not learned yet
+          refills       not learned yet
+          check valve   no leak seen
+          resting       3 h 30 min more: the pump is drawing air
+          stopped       3 times: the pump is drawing air
+
+        The simulated site, after 5 h
+          delivered     0 L
+          demand unmet  0 L
+          lowest water  65.0 m
+          ran dry for   6 s
+        """,
+    )
+  })
+}
