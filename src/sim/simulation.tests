@@ -644,3 +644,14 @@ test "at any depth, even with a drained pipe, a well is rested near the depth th
     expect run.reason == :low_water and is_near(100 * settings.rest_metres(), entry.depth)
   }
 }
+
+// This runs out of steps if each second looks through them all.
+test "a day with 50,000 faults of any kind, or resets, is quick to simulate" {
+  times: List<Offset> = List.filled_by(50_000, i => 3s * i)
+  setup = match each(Kind.all.map(kind => some(kind)) + [none]) {
+    some(kind) => Setup { faults: times.map(start => Fault { kind, start, length: 1s }) }
+    none => Setup { resets: times }
+  }
+
+  expect run_site(setup, 24h).site.now == 86_400
+}

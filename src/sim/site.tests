@@ -132,3 +132,31 @@ test "the site holds the pump to the limits that were set" {
 
   expect has_finished == is_allowed
 }
+
+type HalfSeconds = Int where 0 <= it <= 40
+
+test "a fault or a reset is there in just the seconds given, in any order and with any overlap" (
+  times: List<(Kind, HalfSeconds, HalfSeconds?)>,
+  resets: List<HalfSeconds>,
+) {
+  var setup = Setup {}
+  for (kind, start, length) in times {
+    setup.faults.push(Fault {
+      kind,
+      start: 500ms * start,
+      length: length.map(n => Offset(500ms * n)),
+    })
+  }
+
+  for reset in resets { setup.resets.push(500ms * reset) }
+  var site = Site.new(setup)
+  for now in 0..45 {
+    for kind in Kind.all {
+      expect site.has(kind)
+        == setup.faults.any(fault => fault.kind == kind and fault.is_active(now))
+    }
+
+    expect site.is_reset_due() == resets.any(reset => reset / 2 == now)
+    site.pass_second()
+  }
+}
