@@ -16,11 +16,6 @@ pub type Offset = Duration where it >= 0s, "can't be negative"
 // With no length, a fault lasts to the end of the run.
 pub data Fault { kind: Kind, start: Offset, length: Offset? = none }
 
-pub fn Fault.is_active(self, now: Int) -> Bool {
-  elapsed = now - @start.seconds()
-  elapsed >= 0 and if @length is some(length) { elapsed < length.seconds() } else { true }
-}
-
 pub Fault is Shown {
   fn text(self) -> Text {
     ending = if @length is some(length) { "+{time.format_duration(length)}" } else { "" }
@@ -49,9 +44,4 @@ test "a fault reads back from its text" (fault: Fault) { expect Fault.read("{fau
 test "a malformed fault is refused" {
   text = each("", "power-cut", "fire@1h", "power-cut@", "power-cut@1h+", "power-cut@-1h")
   expect Fault.read(text) is none
-}
-
-test "a fault lasts from its start, for its length" {
-  fault = Fault { kind: :power_cut, start: 10s, length: 2s }
-  expect [9, 10, 11, 12].map(now => fault.is_active(now)) == [false, true, true, false]
 }

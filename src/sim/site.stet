@@ -4,6 +4,7 @@ import ../hardware { Drive, Float, Hertz, Reading, Speed, Watts }
 import ../settings { Settings }
 import ./fault { Fault, Kind, Offset }
 import ./referee { Observed, Referee }
+import ./schedule { Schedule }
 import ./tank { Tank }
 import ./well { Well }
 
@@ -43,6 +44,7 @@ pub type Site {
   pub readonly setup: Setup,
   noise: random.Rng,
   referee: Referee,
+  schedule: Schedule,
   pub readonly well: Well,
   pub readonly tank: Tank,
 
@@ -63,16 +65,15 @@ pub fn Site.new(setup: Setup) -> Site {
     setup,
     noise: random.new(setup.seed),
     referee: Referee.new(setup.settings.starts_per_hour, setup.settings.backspin_seconds),
+    schedule: Schedule.new(setup.faults, setup.resets),
     well: Well.new(setup.water_table, setup.half_life),
     tank: Tank.new(setup.tank_litres),
   }
 }
 
-pub fn Site.has(self, kind: Kind) -> Bool {
-  @setup.faults.any(fault => fault.kind == kind and fault.is_active(@now))
-}
+pub fn Site.has(self, kind: Kind) -> Bool { @schedule.has(kind) }
 
-pub fn Site.is_reset_due(self) -> Bool { @setup.resets.any(reset => reset.seconds() == @now) }
+pub fn Site.is_reset_due(self) -> Bool { @schedule.is_reset_due }
 
 pub Site is Drive {
   fn read(self) -> Reading? {
@@ -111,6 +112,7 @@ pub fn Site.pass_second(edit self) {
   @litres_delivered += delivered
   @well.pass_second(@water_table(), litres)
   @tank.pass_second(@now, delivered, @setup.daily_demand)
+  @schedule.pass_second()
   @now += 1
 }
 

@@ -133,6 +133,17 @@ test "the site holds the pump to the limits that were set" {
   expect has_finished == is_allowed
 }
 
+// The slow model of the schedule.
+fn Fault.is_active(self, now: Int) -> Bool {
+  elapsed = now - @start.seconds()
+  elapsed >= 0 and if @length is some(length) { elapsed < length.seconds() } else { true }
+}
+
+test "a fault lasts from its start, for its length" {
+  fault = Fault { kind: :power_cut, start: 10s, length: 2s }
+  expect [9, 10, 11, 12].map(now => fault.is_active(now)) == [false, true, true, false]
+}
+
 type HalfSeconds = Int where 0 <= it <= 40
 
 test "a fault or a reset is there in just the seconds given, in any order and with any overlap" (
