@@ -11,6 +11,17 @@ import ./settings { Settings }
 import ./settings_file
 import ./sim/simulation { Simulation }
 
+// A command opens its folder once, and reaches files only through that. So it keeps to the folder
+// that it began with, whatever that name comes to mean.
+claim never uses files except [
+  io.Folder.open_to_read,
+  io.Folder.open_to_edit,
+  io.Folder.open_or_create,
+  io.Folder.lock,
+  io.Folder.read,
+  io.Folder.save,
+]
+
 const no_record = "there's no record in that folder"
 
 fn print_lines(lines: [Text]) {
@@ -78,6 +89,8 @@ fn clear(folder: Path) {
 }
 
 fn main() -> u8 {
+  claim io.Folder.open_to_edit.calls.size + io.Folder.open_or_create.calls.size <= 1
+
   command = cli.read<Command>("wellpump") catch e { return cli.report(e) }
   match command {
     :run(folder, options) => run(folder.path(), options)
