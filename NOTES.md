@@ -23,6 +23,7 @@ None.
 11. A `clear` takes effect whole or not at all, even if it's killed. It never shortens a rest for
     low water or air.
 12. Air earns exactly twice the rest that low water would have at that stop, up to 6 hours.
+13. A command never writes in any folder but the one that it began with.
 
 ## Other rules
 - Each run of the command is a reset of the controller. The site starts afresh at midnight, with a
@@ -36,6 +37,10 @@ None.
 - A damaged record is reported and replaced. Its learning is lost, and the pump stays off for an
   hour, whatever the start limit is or becomes. A `clear` replaces it without a report, and the hour
   is still waited. `show` on a damaged record prints no settings.
+- A command goes on in its folder if that's moved, or if a link to it is changed. If it's deleted,
+  saves fail, so a run makes no more starts, and exits with 1 at its end.
+- The record or the settings may be a link, but only straight to a file in the folder, by a name
+  that's relative to it and has no `.` or `..` part.
 - A `clear` in a folder that has settings but no record says that there's no record.
 - A `setup` with no options sets a folder up with the values that it already goes by.
 - A run that saved no record prints the settings just before the line that says so.

@@ -1,6 +1,7 @@
 // wellpump: runs a pump controller against a simulated well, and prints what it does.
 import cli
 import error
+import file_details
 import io
 import ./options { Changes, Command, Run }
 import ./panel { Event }
@@ -10,6 +11,7 @@ import ./report
 import ./settings { Settings }
 import ./settings_file
 import ./sim/simulation { Simulation }
+import ./well_folder { WellFolder }
 
 // A command opens its folder once, and reaches files only through that. So it keeps to the folder
 // that it began with, whatever that name comes to mean.
@@ -20,7 +22,16 @@ claim never uses files except [
   io.Folder.lock,
   io.Folder.read,
   io.Folder.save,
+  io.Folder.stat,
+  file_details.link_target_in,
 ]
+
+claim before io.Folder.open_to_edit(_) { has_opened_no_folder() }
+claim before io.Folder.open_or_create(_) { has_opened_no_folder() }
+
+spec fn has_opened_no_folder() -> Bool {
+  not io.Folder.open_to_edit returned _ and not io.Folder.open_or_create returned _
+}
 
 const no_record = "there's no record in that folder"
 
@@ -58,12 +69,13 @@ fn run(folder: Path, options: Run) {
   var file = RecordFile.open(folder)
 
   // The folder is locked by now, so no setup can change these during the run.
-  settings = settings_file.read(folder)
+  settings = settings_file.read(file.folder)
   with Memory = edit file { simulate_site(options, settings) }
   if file.first_failure is some(failure) { fail failure }
 }
 
-fn show(folder: Path) {
+fn show(path: Path) {
+  folder = WellFolder.open_to_read(path) else fail error.other(no_record)
   stored = record_file.read(folder)
   settings = settings_file.read(folder)
   match stored {
@@ -89,8 +101,6 @@ fn clear(folder: Path) {
 }
 
 fn main() -> u8 {
-  claim io.Folder.open_to_edit.calls.size + io.Folder.open_or_create.calls.size <= 1
-
   command = cli.read<Command>("wellpump") catch e { return cli.report(e) }
   match command {
     :run(folder, options) => run(folder.path(), options)

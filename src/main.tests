@@ -1024,3 +1024,20 @@ test "whenever its folder is replaced, a command goes on in the one that it bega
     }
   })
 }
+
+test "a record or settings may be a link to another file in the folder" with scenarios {
+  with_tool(() => {
+    for folder in ["linked", "plain"] {
+      _ = printed_by("setup {folder} {all_four}")
+      _ = printed_by("run {folder} --for 5m")
+    }
+
+    name = each("record", "settings")
+    io.rename("linked/{name}", "linked/kept")
+    file_details.make_symlink("kept", "linked/{name}")
+    for command in ["show", "setup --starts 9", "run --for 5m", "clear"] {
+      expect printed_by("{command} linked") == printed_by("{command} plain")
+      expect read_file_bytes("linked/kept") == read_file_bytes("plain/{name}")
+    }
+  })
+}

@@ -1,40 +1,30 @@
 // Keeps the controller's record in a file.
 import io
 import ./record { Memory, Record, Stored }
+import ./well_folder { WellFolder }
 
 pub type RecordFile {
-  folder: Path,
+  pub readonly folder: WellFolder,
   stored: Stored,
-
-  // Two controllers on one record would each count only their own starts.
-  lock: io.Lock,
   pub readonly first_failure: io.Error? = none,
 }
 
-// Fails with :busy if a run, a setup or a clear is using the folder.
-fn lock_existing(folder: Path) -> io.Lock { io.lock("{folder}/", wait: 0s) }
-
-// The same, but makes the folder if it's missing.
-pub fn lock_folder(folder: Path) -> io.Lock {
-  io.make_folders(folder)
-  lock_existing(folder)
+pub fn RecordFile.open(path: Path) -> RecordFile {
+  folder = WellFolder.lock_or_create(path)
+  stored = read(folder)
+  RecordFile { folder, stored }
 }
 
-pub fn RecordFile.open(folder: Path) -> RecordFile {
-  lock = lock_folder(folder)
-  RecordFile { folder, stored: read(folder), lock }
-}
-
-pub fn read(folder: Path) -> Stored {
-  encoded = io.read("{folder}/record") catch io.Error { reason: :missing, .. } { return :blank }
+pub fn read(folder: WellFolder) -> Stored {
+  encoded = folder.read("record") else return :blank
   if record.decode(encoded) is some(found) { :found(found) } else { :damaged }
 }
 
-fn write(folder: Path, latest: Record) { io.save("{folder}/record", record.encode(latest)) }
+fn write(folder: WellFolder, latest: Record) { folder.save("record", record.encode(latest)) }
 
 // Returns false, and creates nothing, if there's no record.
-pub fn clear(folder: Path) -> Bool {
-  _lock = lock_existing(folder) catch io.Error { reason: :missing, .. } { return false }
+pub fn clear(path: Path) -> Bool {
+  folder = WellFolder.lock_existing(path) else return false
   cleared = read(folder).cleared() else return false
   write(folder, cleared)
   true
