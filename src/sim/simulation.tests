@@ -655,3 +655,57 @@ test "a day with 50,000 faults of any kind, or resets, is quick to simulate" {
 
   expect run_site(setup, 24h).site.now == 86_400
 }
+
+// A rest after a run that found water, and the half-life that the controller then went by.
+data Rested { seconds: Int, half_life: Int }
+
+// Runs the site `runs` times on one record, as that many commands would.
+fn rests_in(setup: Setup, time: Duration, runs: Int = 1) -> List<Rested> {
+  with Memory = (FakeMemory { stored: :blank }) {
+    var rests = List<Rested>()
+    for _ in 0..runs {
+      var simulation = Simulation.new(setup)
+      while simulation.site.now < time.seconds() {
+        var rest: Int? = none
+        simulation.run_until(simulation.site.now + 60, (_, event) => {
+          if event is :resting(seconds) { rest = seconds }
+        })
+
+        known = simulation.controller.pilot.knowledge
+        if rest is some(seconds) and known.rest.doublings == 1 {
+          rests.push(Rested { seconds, half_life: known.refill.half_life() })
+        }
+      }
+
+      simulation.switch_off((_, _) => {})
+    }
+
+    rests
+  }
+}
+
+// How many short rests came before each long one.
+fn gaps_in(rests: [Rested]) -> List<Int> {
+  var gaps = List<Int>(), short = 0
+  for rest in rests {
+    if rest.seconds <= max(rest.half_life, 10 * 60) {
+      short += 1
+    } else {
+      expect rest.seconds == min(3 * rest.half_life, 6 * 3600)
+      gaps.push(replace(edit short, 0))
+    }
+  }
+
+  gaps
+}
+
+test "a reset every four hours doesn't triple every rest" {
+  resets: List<Offset> = List.filled_by(179, i => 4h * (i + 1))
+  gaps = gaps_in(rests_in(Setup { half_life: 1h, resets }, 24h * 30))
+  expect gaps.size > 5 and gaps.all(gap => gap >= 19)
+}
+
+test "nor do sixty runs of two hours" {
+  gaps = gaps_in(rests_in(Setup { tank_litres: 50_000.0 }, 2h, runs: 60))
+  expect gaps.size > 1 and gaps.all(gap => gap >= 19)
+}
