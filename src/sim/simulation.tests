@@ -709,3 +709,27 @@ test "nor do sixty runs of two hours" {
   gaps = gaps_in(rests_in(Setup { tank_litres: 50_000.0 }, 2h, runs: 60))
   expect gaps.size > 1 and gaps.all(gap => gap >= 19)
 }
+
+type Interruption = fault(Kind) | reset | end_of_run
+type PeriodMinutes = Int where 30 <= it <= 240
+type MiddlingMinutes = Int where 10 <= it <= 60
+
+test "however often rests are interrupted, and by what, 19 short ones come before each long one" (
+  village: Village,
+  water_table: HealthyMetres,
+  half_life: MiddlingMinutes,
+  interruption: Interruption,
+  period: PeriodMinutes,
+) {
+  set_time_limit(120s)
+  var setup = Setup { ..village.setup(water_table), half_life: 1m * half_life, tank_litres: 1.0e9 }
+  times: List<Offset> = List.filled_by(72 * 60 / period, i => 1m * period * (i + 1))
+  match interruption {
+    :fault(kind) => setup.faults = times.map(start => Fault { kind, start, length: 1m })
+    :reset => setup.resets = times
+    :end_of_run => {}
+  }
+
+  runs = if interruption is :end_of_run { times.size } else { 1 }
+  expect gaps_in(rests_in(setup, 72h / runs, runs)).all(gap => gap >= 19)
+}
