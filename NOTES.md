@@ -54,8 +54,10 @@ None.
   starts the doubling over, even if it leaves a rest going.
 - A pump above 60 m draws more in each try. So after a run that found the water still low, its rest
   is a fifteenth longer for each metre that it's raised.
-- The half-life is taken to be 30 minutes until it has been fitted. After 19 short rests in a row,
-  one lasts three half-lives, to find the water table.
+- The half-life is taken to be 30 minutes until it has been fitted. Once it has, after 19 short
+  rests in a row, one lasts three half-lives, to find the water table. That one counts even if a
+  reset, a power cut or the end of a run falls in it. A rest of two half-lives or 6 hours starts the
+  19 over, and so does any stop that long that's fitted, and a `clear`.
 - The survey is repeated every 50 runs, on the second run after a reset, and after air, a closed
   valve or a run that found the water already low. If the motor's power has changed by over 2%, the
   refill is fitted afresh. Otherwise the rest before the survey is fitted, if it brought the water

@@ -166,6 +166,7 @@ fn Pilot.steer(edit self, speed: Speed, power: Deciwatts) -> Wish {
 fn Pilot.learn_from_rest(edit self, measured_by: Curve, depth: Depth) {
   from = @depth_at_stop.take() else return
   recovery = Recovery { from, to: depth, seconds: @seconds_off }
+  @knowledge.rest.note_recovery(recovery.seconds, @knowledge.refill)
   Panel.show(:fitted(@knowledge.refill.learn(recovery, measured_by.depth)))
 }
 

@@ -38,12 +38,6 @@ pub fn Refill.new() -> Refill { Refill {} }
 
 pub fn Refill.half_life(self) -> HalfLife { @fit?.half_life else assumed_half_life }
 
-// Whether the recoveries that the next fit will keep are all shorter than this. Rests of one length
-// can't tell a slow well from a low water table, and a fit to those alone drifts.
-pub fn Refill.has_only_rests_under(self, seconds: Int) -> Bool {
-  @recent[..kept_recoveries - 1].all(slot => slot is some(recovery) and recovery.seconds < seconds)
-}
-
 // The first fit starts from `surveyed_depth` as its guess at the water table.
 pub fn Refill.learn(edit self, recovery: Recovery, surveyed_depth: Depth) -> Fit {
   for at in reverse 1..kept_recoveries { @recent[at] = @recent[at - 1] }

@@ -11,8 +11,13 @@ const longest_rest = 6 * 3600
 // is still low, the fit may be wrong, so the rest is long enough for a slow well to make that up.
 const rest_when_still_low = 4 * 3600
 
+// Rests of one length can't tell a slow well from a low water table. So after this many short ones
+// the fit gets a long one, if a full tank hasn't given it one.
+const short_rests_per_long = 19
+
 type RestSeconds = Int where 1 <= it <= longest_rest
 type Doublings = Int where 0 <= it <= 3
+type ShortRests = Int where 0 <= it <= short_rests_per_long
 
 pub data Pause { reason: Reason, seconds_left: RestSeconds }
 
@@ -21,6 +26,10 @@ pub type Rest {
 
   // Each try that gets nowhere doubles the next rest, so that a lasting fault costs few starts.
   pub readonly doublings: Doublings = 0,
+
+  // How many in a row have been short. They're counted as they begin, since one that has a reset in
+  // it is never fitted.
+  short_rests: ShortRests = 0,
 }
 
 pub Rest is Bytes
@@ -30,10 +39,13 @@ pub fn Rest.new() -> Rest { Rest {} }
 pub spec fn Rest.seconds_left(self) -> Int { @pause?.seconds_left else 0 }
 
 // The well refills fastest at first, so waiting for more than half would cost the village water.
-// But the fit needs a long rest now and then, if a full tank hasn't given it one.
-fn refill_seconds(refill: Refill) -> Int {
-  is_long_rest_due = refill.has_only_rests_under(min(2 * refill.half_life(), longest_rest))
+fn Rest.refill_seconds(self, refill: Refill) -> Int {
+  is_long_rest_due = @short_rests == short_rests_per_long and refill.fit is not none
   max(refill.half_life() * if is_long_rest_due { 3 } else { 1 }, shortest_refill)
+}
+
+fn is_short(seconds: Int, refill: Refill) -> Bool {
+  seconds < min(2 * refill.half_life(), longest_rest)
 }
 
 // Each try by a raised pump draws more, so a well that it finds still low needs longer to make that
@@ -44,7 +56,7 @@ fn stretched(seconds: Int, settings: Settings) -> Int {
 
 fn Rest.seconds_for_low_water(self, refill: Refill, settings: Settings) -> Int {
   least = if @doublings == 3 { rest_when_still_low } else { 1 }
-  seconds = max(refill_seconds(refill) << @doublings, least)
+  seconds = max(@refill_seconds(refill) << @doublings, least)
   if @doublings > 0 { stretched(seconds, settings) } else { seconds }
 }
 
@@ -58,6 +70,16 @@ pub fn Rest.begin(edit self, reason: Reason, refill: Refill, settings: Settings)
     :tank_full | :no_answer | :switched_off => @pause == old @pause
   }
 
+  // A run that found water earns a low well one half-life, except once after 19 short rests.
+  claim @short_rests <= old @short_rests + 1
+  claim if reason is :low_water and old @doublings == 0 {
+    if old @short_rests == 19 and refill.fit is some(fit) {
+      @seconds_left() == (3 * fit.half_life).clamp(10 * 60, 6 * 3600) and @short_rests == 0
+    } else {
+      @seconds_left() == refill.half_life().clamp(10 * 60, 6 * 3600)
+    }
+  }
+
   seconds = match reason {
     :low_water => @seconds_for_low_water(refill, settings)
     :air => 2 * @seconds_for_low_water(refill, settings)
@@ -68,6 +90,10 @@ pub fn Rest.begin(edit self, reason: Reason, refill: Refill, settings: Settings)
 
   @pause = Pause { reason, seconds_left: min(seconds, longest_rest) }
   @doublings = min(@doublings + 1, 3)
+  if reason is :low_water | :air {
+    is_counted = is_short(seconds, refill)
+    @short_rests = if is_counted { min(@short_rests + 1, short_rests_per_long) } else { 0 }
+  }
 }
 
 // The program doesn't call this. It's here for its claim.
@@ -83,10 +109,15 @@ pub fn air_earns_twice_low_water(before: Rest, refill: Refill, settings: Setting
 
 pub fn Rest.note_water_found(edit self) { @doublings = 0 }
 
+// A long stop that's fitted, as on a night with a full tank, does the job of a long rest.
+pub fn Rest.note_recovery(edit self, seconds: Int, refill: Refill) {
+  if not is_short(seconds, refill) { @short_rests = 0 }
+}
+
 // A repair can mend a valve or a motor, but it doesn't bring the water back any sooner.
 pub fn Rest.cleared(self) -> Rest {
   is_mended = @pause?.reason is some(:closed_valve | :odd_load | :too_slow)
-  Rest { pause: if is_mended { none } else { @pause } }
+  Rest { pause: if is_mended { none } else { @pause }, short_rests: 0 }
 }
 
 pub fn Rest.pass_second(edit self) {

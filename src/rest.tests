@@ -52,10 +52,36 @@ test "a well that stays low gets four hours, however quick it's thought to be" {
   expect minutes == [10, 20, 40, 240, 240, 10]
 }
 
-test "after 19 short rests comes one that's three times as long" {
-  (count, minutes) = each((18, 32), (19, 96))
+// The next rests of a well that's found low at the end of each run.
+fn next_rests(edit rest: Rest, refill: Refill, count: Int) -> List<Int> {
+  var minutes = List<Int>()
+  for _ in 0..count {
+    minutes.push(minutes_of_rest(edit rest, :low_water, refill, true))
+  }
+
+  minutes
+}
+
+test "after 19 short rests comes one that's three times as long, whether or not they're fitted" {
   var rest = Rest.new()
-  expect minutes_of_rest(edit rest, :low_water, refilled_in(1920, count), true) == minutes
+  refill = refilled_in(1920, each(1, 18, 19))
+  for _ in 0..3 {
+    expect next_rests(edit rest, refill, 20) == List.filled(19, 32) + [96]
+  }
+}
+
+test "there's no long rest until a rest has been fitted" {
+  var rest = Rest.new()
+  expect next_rests(edit rest, Refill.new(), 30) == List.filled(30, 30)
+}
+
+test "a stop of two half-lives that's fitted stands for the long rest" {
+  (seconds, minutes) = each((3839, 96), (3840, 32))
+  var rest = Rest.new()
+  refill = refilled_in(1920, 1)
+  _ = next_rests(edit rest, refill, 19)
+  rest.note_recovery(seconds, refill)
+  expect next_rests(edit rest, refill, 1) == [minutes]
 }
 
 test "under a raised pump, a well that's still low rests for up to twice as long" {

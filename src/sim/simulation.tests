@@ -733,3 +733,8 @@ test "however often rests are interrupted, and by what, 19 short ones come befor
   runs = if interruption is :end_of_run { times.size } else { 1 }
   expect gaps_in(rests_in(setup, 72h / runs, runs)).all(gap => gap >= 19)
 }
+
+test "a well that stands all night with a full tank needs no long rest" {
+  rests = rests_in(Setup {}, 96h)
+  expect rests.size > 20 and gaps_in(rests) == []
+}
