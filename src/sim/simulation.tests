@@ -1,4 +1,5 @@
 // These tests run the real controller on the simulated site, whose referee checks every second.
+import codec
 import ../reason { Reason }
 import ../record { Memory, Record, Stored }
 import ../settings { PumpMetres, Settings }
@@ -737,4 +738,51 @@ test "however often rests are interrupted, and by what, 19 short ones come befor
 test "a well that stands all night with a full tank needs no long rest" {
   rests = rests_in(Setup {}, 96h)
   expect rests.size > 20 and gaps_in(rests) == []
+}
+
+// The litres that reach the tank in the three days after the first week. The well mustn't run dry.
+fn litres_after_a_week(setup: Setup, stored: Stored = :blank) -> F64 {
+  with Memory = (FakeMemory { stored }) {
+    var simulation = Simulation.new(setup)
+    simulation.run_until(7 * 86_400, (_, _) => {})
+    before = simulation.site.litres_delivered
+    simulation.run_until(10 * 86_400, (_, _) => {})
+    expect simulation.site.seconds_dry == 0
+    simulation.site.litres_delivered - before
+  }
+}
+
+const good_well = Setup { water_table: 47.0, half_life: 20m }
+
+test "six dry hours don't leave a good well on six-hour rests" {
+  steady = Setup { ..good_well, seed: each(1, 9) }
+  upset = Setup { ..steady, faults: [Fault { kind: :dry_season, start: 0s, length: 6h }] }
+  expect litres_after_a_week(upset) > 0.9 * litres_after_a_week(steady)
+}
+
+test "nor does a water table that rises between two runs" {
+  risen = Setup { water_table: 46.0, half_life: 2h, seed: each(6, 7, 9, 14) }
+  learned = run_site(Setup { ..risen, water_table: 52.0 }, 24h * 20).record
+  expect litres_after_a_week(risen, :found(learned)) > 0.9 * litres_after_a_week(risen)
+}
+
+// An earlier build saved this for the good well, 20 days after those six dry hours.
+const stuck_record = """
+  gny0XsCCAAD6+gLpFBEOEQ4RDhEOEQ4RDhEOEQ4RDhEOEQ4RDhEOEQ4RDhEOEQ4RDhEOEQ6HczMaiSyfzqOLyCrXve4Y
+  HIILBMjSdINhCrgVXKsZjhIZ7BUZYFSDYQq4FVyrGaUSGfsVGWBUg2EKuBVcqxm/EhniFRlgVINhCrgVXKsZtRIZ4hUZ
+  YFSDYQq4FVyrGbYSGeMVGWBUg2EKuBVcqxnCEhn3FRlgVINhCrgVXKsZtRIZ4BUZYFSDYQq4FVyrGbESGfgVGWBUg2EK
+  uBVcqxnUEhnmFRlgVINhCrgVXKsZuhIZ4xUZYFSDYQq4FVyrGd4SGewVGWBUg2EKuBVcqxm9EhnoFRlgVINhCrgVXKsZ
+  3hIZ9BUZYFSDYQq4FVyrGcQSGeIVGWBUg2EKuBVcqxnCEhnsFRlgVINhCrgVXKsZwhIZ9BUZYFSDYQq4FVyrGbgSGfQV
+  GWBUg2EKuBVcqxmcEhngFRlgVINhCrgVXKsZ2RIZ4hUZYFSDYQq4FVyrGcISGeIVGWBUgmWCxoQZaAsZg6KDmxqfYNl6
+  GR8DGewS6QW+BrcKkRdIJRk2SABLAAAAAAAAG2gJ/QWCoyQJowGCuqYM+cDUsxm7AQA8tkHx
+  """
+
+test "a record that's stuck on six-hour rests recovers, even if there's a reset in every one" {
+  saved = codec.from_base64(stuck_record) else panic("not base64")
+  stuck = record.decode(saved) else panic("it doesn't open")
+  expect stuck.knowledge.refill.half_life() > 6 * 3600
+
+  resets: List<Offset> = List.filled_by(each(0, 60), i => 4h * (i + 1))
+  setup = Setup { ..good_well, resets }
+  expect litres_after_a_week(setup, :found(stuck)) > 0.9 * litres_after_a_week(setup)
 }
