@@ -34,3 +34,24 @@ test "any recovery gives a fit" (known: Refill, recovery: Recovery, surveyed_dep
   fit = refill.learn(recovery, surveyed_depth)
   expect refill.fit == fit
 }
+
+type Metres = Int where 35 <= it <= 54
+type Minutes = Int where 10 <= it <= 720
+
+// A week has 24 of the longest rests, with the runs between them.
+test "whatever was fitted before, 24 rests are enough to stop resting a well for too long" (
+  known: Refill,
+  water_table: Metres,
+  half_life: Minutes,
+) {
+  var refill = known
+  for _ in 0..24 {
+    seconds = refill.half_life().clamp(10 * 60, 6 * 3600)
+    left = F64(0.5).pow(F64(seconds) / F64(60 * half_life))
+    to = 100 * water_table + (F64(5600 - 100 * water_table) * left).to_int_clamped(0, 5600)
+    _ = refill.learn(Recovery { from: 5600, to, seconds }, 100 * water_table)
+  }
+
+  // A rest of two half-lives would cost a quarter of the water.
+  expect refill.half_life() < 2 * 60 * half_life
+}

@@ -2,6 +2,7 @@
 import codec
 import ../reason { Reason }
 import ../record { Memory, Record, Stored }
+import ../refill { Refill }
 import ../settings { PumpMetres, Settings }
 import ./fault { Fault, Kind, Offset }
 
@@ -785,4 +786,25 @@ test "a record that's stuck on six-hour rests recovers, even if there's a reset 
   resets: List<Offset> = List.filled_by(each(0, 60), i => 4h * (i + 1))
   setup = Setup { ..good_well, resets }
   expect litres_after_a_week(setup, :found(stuck)) > 0.9 * litres_after_a_week(setup)
+}
+
+// Nearer the depth at which the well is rested, the error in a survey alone can cost a fifth.
+type RoomyMetres = Int where 35 <= it <= 48
+type ResetHours = Int where 3 <= it <= 24
+
+test "whatever has been fitted, a well that's steady for a week gives its water again" (
+  village: Village,
+  water_table: RoomyMetres,
+  refill: Refill,
+  reset_every: ResetHours?,
+) {
+  set_time_limit(120s)
+  var setup = Setup { ..village.setup(water_table), tank_litres: 1.0e9 }
+  if reset_every is some(hours) {
+    setup.resets = List.filled_by(240 / hours, i => 1h * hours * (i + 1))
+  }
+
+  var learned = run_site(setup, 5m).record
+  learned.knowledge.refill = refill
+  expect litres_after_a_week(setup, :found(learned)) > 0.8 * litres_after_a_week(setup)
 }
