@@ -24,6 +24,8 @@ None.
     low water or air.
 12. Air earns exactly twice the rest that low water would have at that stop, up to 6 hours.
 13. A command never writes in any folder but the one that it began with.
+14. Once a well has been steady for a week, an earlier dry spell or water table no longer starves
+    the village, and the well still isn't run dry.
 
 ## Other rules
 - Each run of the command is a reset of the controller. The site starts afresh at midnight, with a
@@ -58,6 +60,11 @@ None.
   rests in a row, one lasts three half-lives, to find the water table. That one counts even if a
   reset, a power cut or the end of a run falls in it. A rest of two half-lives or 6 hours starts the
   19 over, and so does any stop that long that's fitted, and a `clear`.
+- Where the rests can't tell a quick well from a slow one, the fit leans to the quick one, which
+  costs the village no water.
+- If none of the last 20 rests was both timed and at least a quarter of the half-life, as when
+  there's a reset in every one, the fit is dropped, and shows as not learned yet. A rest that wasn't
+  timed only counts among the 20 if the next run found water and drew it down.
 - The survey is repeated every 50 runs, on the second run after a reset, and after air, a closed
   valve or a run that found the water already low. If the motor's power has changed by over 2%, the
   refill is fitted afresh. Otherwise the rest before the survey is fitted, if it brought the water

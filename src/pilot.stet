@@ -38,6 +38,8 @@ data Progress {
   opening: Opening? = none,
   has_found_water: Bool = false,
   has_slowed: Bool = false,
+  first_depth: Depth? = none,
+  has_fitted_rest: Bool = false,
 }
 
 // The pump may have been repaired or replaced while the controller was off, so the saved curve is
@@ -167,6 +169,7 @@ fn Pilot.learn_from_rest(edit self, measured_by: Curve, depth: Depth) {
   from = @depth_at_stop.take() else return
   recovery = Recovery { from, to: depth, seconds: @seconds_off }
   @knowledge.rest.note_recovery(recovery.seconds, @knowledge.refill)
+  @progress.has_fitted_rest = true
   Panel.show(:fitted(@knowledge.refill.learn(recovery, measured_by.depth)))
 }
 
@@ -185,7 +188,11 @@ fn Pilot.check_motor(edit self, saved: Curve, power: Deciwatts) -> Wish {
 
 fn Pilot.follow_depth(edit self, depth: Depth) -> Wish {
   // By the run's first depth the motor's power is known, which the check valve is judged by.
-  if @progress.depth is none { @judge_check_valve() }
+  if @progress.depth is none {
+    @judge_check_valve()
+    @progress.first_depth = depth
+  }
+
   @progress.depth = depth
   if depth >= @rest_depth() { return :stop(:low_water) }
   @progress.has_found_water = true
@@ -238,6 +245,7 @@ pub fn Pilot.note_stop(edit self, reason: Reason) {
   @knowledge.stops[Int(reason)] += 1
   @depth_at_stop = @progress.depth
   @seconds_off = 0
+  if reason is :low_water { @note_untimed_rest() }
   @knowledge.rest.begin(reason, @knowledge.refill, @settings)
   @knowledge.runs_until_survey = if @casts_doubt_on_curve(reason) {
     0
@@ -253,6 +261,12 @@ pub fn Pilot.note_stop(edit self, reason: Reason) {
   }))
 
   if @knowledge.rest.pause is some(pause) { Panel.show(:resting(pause.seconds_left)) }
+}
+
+// This waits until a run has drawn the well down, so that a spate of resets only counts once.
+fn Pilot.note_untimed_rest(edit self) {
+  if @progress.has_fitted_rest or not @progress.has_found_water { return }
+  if @progress.first_depth is some(depth) { @knowledge.refill.note_untimed_rest(depth) }
 }
 
 // A worn or replaced motor can look like any of these.

@@ -137,6 +137,20 @@ test "the rest before a survey is fitted, unless the motor has changed or the we
   expect (pilot.knowledge.refill.fit is not none) == is_fitted
 }
 
+test "20 resets only drop the fit if each run went on to draw the well down" {
+  (first, last, is_kept) = each((42.0, 42.0, true), (57.0, 57.0, true), (42.0, 57.0, false))
+  var pilot = surveyed()
+  pilot.restart(:tank_full)
+  _ = pilot.pump_for(56s, 40.0)
+  for _ in 0..20 {
+    pilot = Pilot.new(Settings {}, pilot.knowledge)
+    pilot.start()
+    if pilot.pump_for(3m, first) is :run(_) { _ = pilot.pump_for(1m, last) }
+  }
+
+  expect (pilot.knowledge.refill.fit is not none) == is_kept
+}
+
 test "a full pipe clears a leak's warning only after ten minutes off" {
   (time_off, is_cleared) = each((9m + 58s, false), (10m, true))
   var pilot = surveyed()

@@ -3,6 +3,11 @@
 // The model is that the water closes half of its distance from the water table in each half-life.
 // The water table is fitted too, or a dry season would look like a well that refills ever more
 // slowly.
+//
+// Rests of one length can't tell a quick well from a slow one with a higher water table. Taking it
+// for slow would keep the rests long, and nothing would ever show the mistake. So the fit holds the
+// water table near the highest water that it has seen lately. If that makes the well seem too
+// quick, the shorter rests that follow show it.
 import bytes { Bytes }
 import ./pump { Depth }
 
@@ -13,14 +18,18 @@ const kept_recoveries = 20
 const steps_per_doubling = 16
 const doublings = 10
 
-// How firmly a fit holds to the one before. They only matter when the recoveries can't decide, as
-// when every rest was long enough to refill the well. The unit is a squared metre of misfit.
-const cost_per_squared_metre_moved = 0.1
+// How firmly a fit holds to its guess. They matter most when the recoveries can't decide, as when
+// every rest was long enough to refill the well. The unit is a squared metre of misfit.
+const cost_per_squared_metre_from_survey = 0.1
+const cost_per_squared_metre_from_highest = 0.05
 const cost_per_squared_doubling = 0.1
 
 pub type HalfLife = Int where 60 <= it <= 60 << doublings
 pub data Recovery { from: Depth, to: Depth, seconds: Size }
 pub data Fit { half_life: HalfLife, water_table: Depth }
+
+// Where a fit starts from.
+data Guess { half_life: HalfLife, water_table: F64, cost_per_squared_metre: F64 }
 
 // What's assumed until there has been a rest to learn from.
 const assumed_half_life: HalfLife = 30 * 60
@@ -28,7 +37,7 @@ const assumed_half_life: HalfLife = 30 * 60
 pub type Refill {
   pub readonly fit: Fit? = none,
 
-  // The newest is first.
+  // The newest is first. One of no seconds only shows where the water stood.
   recent: [Recovery?; kept_recoveries] = [none; kept_recoveries],
 }
 
@@ -38,17 +47,23 @@ pub fn Refill.new() -> Refill { Refill {} }
 
 pub fn Refill.half_life(self) -> HalfLife { @fit?.half_life else assumed_half_life }
 
-// The first fit starts from `surveyed_depth` as its guess at the water table.
+// The first fit takes `surveyed_depth` as its guess at the water table.
 pub fn Refill.learn(edit self, recovery: Recovery, surveyed_depth: Depth) -> Fit {
-  for at in reverse 1..kept_recoveries { @recent[at] = @recent[at - 1] }
-  @recent[0] = recovery
+  if @fit is none { @remember(standing_at(surveyed_depth)) }
+  @remember(recovery)
 
-  previous = @fit else Fit { half_life: assumed_half_life, water_table: surveyed_depth }
-  var best = previous, least_cost = F64.infinity()
+  (depth, cost_per_squared_metre) = if @fit is none {
+    (surveyed_depth, cost_per_squared_metre_from_survey)
+  } else {
+    (@highest_water(), cost_per_squared_metre_from_highest)
+  }
+
+  guess = Guess { half_life: @half_life(), water_table: metres(depth), cost_per_squared_metre }
+  var best = Fit { half_life: guess.half_life, water_table: depth }, least_cost = F64.infinity()
   for step in 0..=doublings * steps_per_doubling {
     half_life = 60.0 * F64(2).pow(F64(step) / F64(steps_per_doubling))
-    water_table = @best_water_table(half_life, previous)
-    cost = @misfit(half_life, water_table) + cost_of_change(previous, half_life, water_table)
+    water_table = @best_water_table(half_life, guess)
+    cost = @misfit(half_life, water_table) + cost_of_change(guess, half_life, water_table)
     if cost < least_cost {
       least_cost = cost
       best = Fit {
@@ -62,9 +77,29 @@ pub fn Refill.learn(edit self, recovery: Recovery, surveyed_depth: Depth) -> Fit
   best
 }
 
+// Takes the depth after a rest that couldn't be timed. If resets fall in every rest, a wrong fit
+// would never be put right, so it's dropped once no recovery is long enough to bear it out.
+pub fn Refill.note_untimed_rest(edit self, depth: Depth) {
+  @remember(standing_at(depth))
+  if @recent.all(slot => slot is some(recovery) and recovery.seconds < @half_life() / 4) {
+    @fit = none
+  }
+}
+
+fn standing_at(depth: Depth) -> Recovery { Recovery { from: depth, to: depth, seconds: 0 } }
+
+fn Refill.remember(edit self, recovery: Recovery) {
+  for at in reverse 1..kept_recoveries { @recent[at] = @recent[at - 1] }
+  @recent[0] = recovery
+}
+
+fn Refill.highest_water(self) -> Depth {
+  @recent.filter_map(slot => slot?.to).min() else panic("there's a recovery")
+}
+
 // For a given half-life the model is linear in the water table, so least squares gives it directly.
-fn Refill.best_water_table(self, half_life: F64, previous: Fit) -> F64 {
-  var weight = cost_per_squared_metre_moved, sum = weight * metres(previous.water_table)
+fn Refill.best_water_table(self, half_life: F64, guess: Guess) -> F64 {
+  var weight = guess.cost_per_squared_metre, sum = weight * guess.water_table
   for slot in @recent {
     recovery = slot else break
     left = recovery.share_left(half_life)
@@ -86,9 +121,9 @@ fn Refill.misfit(self, half_life: F64, water_table: F64) -> F64 {
   sum
 }
 
-fn cost_of_change(previous: Fit, half_life: F64, water_table: F64) -> F64 {
-  cost_per_squared_metre_moved * (water_table - metres(previous.water_table)).powi(2)
-    + cost_per_squared_doubling * (half_life / F64(previous.half_life)).log2().powi(2)
+fn cost_of_change(guess: Guess, half_life: F64, water_table: F64) -> F64 {
+  guess.cost_per_squared_metre * (water_table - guess.water_table).powi(2)
+    + cost_per_squared_doubling * (half_life / F64(guess.half_life)).log2().powi(2)
 }
 
 // The share of the drawdown that's left after this rest.

@@ -29,6 +29,23 @@ test "old recoveries are forgotten" {
   expect 3400 < refill.half_life() < 3800
 }
 
+test "a fit outlasts 19 rests that can't be timed, and is dropped at the 20th" {
+  var refill = Refill.new()
+  fit = refill.learn(exact[0], 4000)
+  for _ in 0..19 { refill.note_untimed_rest(4800) }
+  expect refill.fit == fit
+  refill.note_untimed_rest(4800)
+  expect refill.fit is none
+}
+
+test "a stop that's far shorter than the half-life doesn't keep a fit from being dropped" {
+  var refill = Refill.new()
+  _ = refill.learn(exact[0], 4000)
+  _ = refill.learn(Recovery { from: 5600, to: 5510, seconds: 300 }, 4000)
+  for _ in 0..19 { refill.note_untimed_rest(4800) }
+  expect refill.fit is none
+}
+
 test "any recovery gives a fit" (known: Refill, recovery: Recovery, surveyed_depth: Depth) {
   var refill = known
   fit = refill.learn(recovery, surveyed_depth)

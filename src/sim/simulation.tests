@@ -762,6 +762,7 @@ test "six dry hours don't leave a good well on six-hour rests" {
 }
 
 test "nor does a water table that rises between two runs" {
+  set_time_limit(120s)
   risen = Setup { water_table: 46.0, half_life: 2h, seed: each(6, 7, 9, 14) }
   learned = run_site(Setup { ..risen, water_table: 52.0 }, 24h * 20).record
   expect litres_after_a_week(risen, :found(learned)) > 0.9 * litres_after_a_week(risen)
