@@ -55,15 +55,17 @@ test "any recovery gives a fit" (known: Refill, recovery: Recovery, surveyed_dep
 type Metres = Int where 35 <= it <= 54
 type Minutes = Int where 10 <= it <= 720
 
-// A week has 24 of the longest rests, with the runs between them.
-test "whatever was fitted before, 24 rests are enough to stop resting a well for too long" (
+test "whatever was fitted before, a week is enough to stop resting a well for too long" (
   known: Refill,
   water_table: Metres,
   half_life: Minutes,
 ) {
-  var refill = known
-  for _ in 0..24 {
+  var refill = known, now = 0
+  loop {
+    // Each rest comes after an hour's pumping.
     seconds = refill.half_life().clamp(10 * 60, 6 * 3600)
+    now += 3600 + seconds
+    if now > 7 * 86_400 { break }
     left = F64(0.5).pow(F64(seconds) / F64(60 * half_life))
     to = 100 * water_table + (F64(5600 - 100 * water_table) * left).to_int_clamped(0, 5600)
     _ = refill.learn(Recovery { from: 5600, to, seconds }, 100 * water_table)
