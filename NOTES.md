@@ -62,9 +62,10 @@ None.
   19 over, and so does any stop that long that's fitted, and a `clear`.
 - Where the rests can't tell a quick well from a slow one, the fit leans to the quick one, which
   costs the village no water.
-- If none of the last 20 rests was both timed and at least a quarter of the half-life, as when
-  there's a reset in every one, the fit is dropped, and shows as not learned yet. A rest that wasn't
-  timed only counts among the 20 if the next run found water and drew it down.
+- A rest with a reset in it can't be timed, but still counts among the last 20 if the next run finds
+  water and draws it down. Once there are 20, the fit is made again as that run stops. But if none
+  of them was both timed and at least a quarter of the half-life, the fit is dropped, and shows as
+  not learned yet.
 - The survey is repeated every 50 runs, on the second run after a reset, and after air, a closed
   valve or a run that found the water already low. If the motor's power has changed by over 2%, the
   refill is fitted afresh. Otherwise the rest before the survey is fitted, if it brought the water

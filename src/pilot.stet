@@ -266,7 +266,8 @@ pub fn Pilot.note_stop(edit self, reason: Reason) {
 // This waits until a run has drawn the well down, so that a spate of resets only counts once.
 fn Pilot.note_untimed_rest(edit self) {
   if @progress.has_fitted_rest or not @progress.has_found_water { return }
-  if @progress.first_depth is some(depth) { @knowledge.refill.note_untimed_rest(depth) }
+  depth = @progress.first_depth else return
+  if @knowledge.refill.note_untimed_rest(depth) is some(fit) { Panel.show(:fitted(fit)) }
 }
 
 // A worn or replaced motor can look like any of these.

@@ -51,13 +51,30 @@ pub fn Refill.half_life(self) -> HalfLife { @fit?.half_life else assumed_half_li
 pub fn Refill.learn(edit self, recovery: Recovery, surveyed_depth: Depth) -> Fit {
   if @fit is none { @remember(standing_at(surveyed_depth)) }
   @remember(recovery)
+  if @fit is none { @refit(surveyed_depth, cost_per_squared_metre_from_survey) } else { @update() }
+}
 
-  (depth, cost_per_squared_metre) = if @fit is none {
-    (surveyed_depth, cost_per_squared_metre_from_survey)
-  } else {
-    (@highest_water(), cost_per_squared_metre_from_highest)
+// Takes the depth after a rest that couldn't be timed, and returns the new fit if there is one.
+// Resets may fall in every rest, so a fit can't wait for a timed one to be put right. It's made
+// again as the old recoveries go, and dropped once none is long enough to bear it out.
+pub fn Refill.note_untimed_rest(edit self, depth: Depth) -> Fit? {
+  @remember(standing_at(depth))
+  if @fit is none or @recent[kept_recoveries - 1] is none { return none }
+  if @recent.any(slot => slot is some(recovery) and recovery.seconds >= @half_life() / 4) {
+    return @update()
   }
 
+  @fit = none
+  none
+}
+
+fn Refill.update(edit self) -> Fit {
+  highest = @recent.filter_map(slot => slot?.to).min() else panic("there's a recovery")
+  @refit(highest, cost_per_squared_metre_from_highest)
+}
+
+// Finds the fit that best explains the recoveries, with `depth` as the guess at the water table.
+fn Refill.refit(edit self, depth: Depth, cost_per_squared_metre: F64) -> Fit {
   guess = Guess { half_life: @half_life(), water_table: metres(depth), cost_per_squared_metre }
   var best = Fit { half_life: guess.half_life, water_table: depth }, least_cost = F64.infinity()
   for step in 0..=doublings * steps_per_doubling {
@@ -77,24 +94,11 @@ pub fn Refill.learn(edit self, recovery: Recovery, surveyed_depth: Depth) -> Fit
   best
 }
 
-// Takes the depth after a rest that couldn't be timed. If resets fall in every rest, a wrong fit
-// would never be put right, so it's dropped once no recovery is long enough to bear it out.
-pub fn Refill.note_untimed_rest(edit self, depth: Depth) {
-  @remember(standing_at(depth))
-  if @recent.all(slot => slot is some(recovery) and recovery.seconds < @half_life() / 4) {
-    @fit = none
-  }
-}
-
 fn standing_at(depth: Depth) -> Recovery { Recovery { from: depth, to: depth, seconds: 0 } }
 
 fn Refill.remember(edit self, recovery: Recovery) {
   for at in reverse 1..kept_recoveries { @recent[at] = @recent[at - 1] }
   @recent[0] = recovery
-}
-
-fn Refill.highest_water(self) -> Depth {
-  @recent.filter_map(slot => slot?.to).min() else panic("there's a recovery")
 }
 
 // For a given half-life the model is linear in the water table, so least squares gives it directly.

@@ -32,18 +32,34 @@ test "old recoveries are forgotten" {
 test "a fit outlasts 19 rests that can't be timed, and is dropped at the 20th" {
   var refill = Refill.new()
   fit = refill.learn(exact[0], 4000)
-  for _ in 0..19 { refill.note_untimed_rest(4800) }
-  expect refill.fit == fit
-  refill.note_untimed_rest(4800)
-  expect refill.fit is none
+  for _ in 0..17 {
+    expect refill.note_untimed_rest(4800) is none and refill.fit == fit
+  }
+
+  for _ in 0..2 { expect refill.note_untimed_rest(4800) == refill.fit }
+  expect refill.fit is not none
+  expect refill.note_untimed_rest(4800) is none and refill.fit is none
 }
 
 test "a stop that's far shorter than the half-life doesn't keep a fit from being dropped" {
   var refill = Refill.new()
   _ = refill.learn(exact[0], 4000)
   _ = refill.learn(Recovery { from: 5600, to: 5510, seconds: 300 }, 4000)
-  for _ in 0..19 { refill.note_untimed_rest(4800) }
+  for _ in 0..19 { _ = refill.note_untimed_rest(4800) }
   expect refill.fit is none
+}
+
+test "high water that's forgotten stops holding the fit, even if no more rests are timed" {
+  var refill = Refill.new()
+  for _ in 0..10 {
+    _ = refill.learn(Recovery { from: 5600, to: 3500, seconds: 86_400 }, 3500)
+  }
+
+  for _ in 0..15 { _ = refill.note_untimed_rest(4700) }
+  expect refill.learn(Recovery { from: 5600, to: 4700, seconds: 6 * 3600 }, 4700).half_life
+    > 4 * 3600
+  for _ in 0..8 { _ = refill.note_untimed_rest(4700) }
+  expect refill.fit is some(fit) and fit.half_life < 3 * 3600
 }
 
 test "any recovery gives a fit" (known: Refill, recovery: Recovery, surveyed_depth: Depth) {
