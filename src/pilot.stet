@@ -1,4 +1,5 @@
 // Decides what the pump should be doing, from what it has learned. The interlock may overrule it.
+import ./check_valve
 import ./curve { Curve, Survey }
 import ./hardware { Reading, Speed }
 import ./interlock { Wish, is_under }
@@ -7,14 +8,11 @@ import ./pump { Deciwatts, Depth, Shutoff }
 import ./reason { Reason }
 import ./record { Knowledge, runs_per_survey }
 import ./refill { Recovery, Refill }
-import ./run { Opening, Run }
+import ./run { Measurement, Opening, Run }
 import ./settings { Settings }
 
 // Near the pump, it slows down, which is gentler on the well and makes the depth easier to read.
 const slow_above_rest: Depth = 800
-
-// After a shorter stop, a full pipe doesn't show that the check valve is sound.
-const seconds_for_leak_to_show = 10 * 60
 
 pub type Pilot {
   pub readonly settings: Settings,
@@ -35,7 +33,6 @@ data Progress {
   survey: Survey = Survey.new(),
   depth: Depth? = none,
   millilitres: Size = 0,
-  opening: Opening? = none,
   has_found_water: Bool = false,
   has_slowed: Bool = false,
   first_depth: Depth? = none,
@@ -124,10 +121,7 @@ pub fn Pilot.wish(edit self, reading: Reading?) -> Wish {
   wish: Wish = match current.observe(motor, pump.classify(motor, @shutoff())) {
     :nothing_yet => :run(current.speed)
     :fault(reason) => :stop(reason)
-    :measured(power) => {
-      if @progress.opening is none { @progress.opening = current.opening(power) }
-      @steer(current.speed, power)
-    }
+    :measured(measurement) => @steer(measurement)
   }
 
   if wish is :run(speed) { current.speed = speed }
@@ -141,27 +135,16 @@ fn Pilot.count_water(edit self, reading: Reading) {
   @knowledge.millilitres += lifted
 }
 
-fn Pilot.opening(self) -> Opening { @progress.opening else panic("the run has been measured") }
-
-// A leak wastes power but doesn't harm the pump, so it's reported and the village keeps its water.
-fn Pilot.judge_check_valve(edit self) {
-  had_drained = @opening().shows_drained_pipe(@shutoff())
-  if had_drained == @knowledge.is_check_valve_leaking { return }
-  had_held = not @opening().has_surge() and @seconds_off >= seconds_for_leak_to_show
-  if not had_drained and not had_held { return }
-  @knowledge.is_check_valve_leaking = had_drained
-  Panel.show(if had_drained { :check_valve_leaks } else { :check_valve_holds })
-}
-
-fn Pilot.steer(edit self, speed: Speed, power: Deciwatts) -> Wish {
-  trusted = @trusted_curve() else return @continue_survey(speed, power)
+fn Pilot.steer(edit self, measurement: Measurement) -> Wish {
+  Measurement { speed, power, opening } = measurement
+  trusted = @trusted_curve() else return @continue_survey(measurement)
   if not @is_motor_checked {
-    return if speed is :hz30 { @check_motor(trusted, power) } else { :run(:hz30) }
+    return if speed is :hz30 { @check_motor(trusted, power, opening) } else { :run(:hz30) }
   }
 
   depth = trusted.depth_at(speed, power)
   @learn_from_rest(trusted, depth)
-  @follow_depth(depth)
+  @follow_depth(depth, opening)
 }
 
 // Fits the rest before this run. The depths on either side of it have to come from the same curve.
@@ -176,20 +159,21 @@ fn Pilot.learn_from_rest(edit self, measured_by: Curve, depth: Depth) {
 // A heavier motor looks like higher water, and a lighter one like lower. The slowest speed lifts no
 // water, so it tells them apart without drawing on the well. If the motor is the same, the run's
 // first measurement gives the depth. Otherwise the run goes on as a survey.
-fn Pilot.check_motor(edit self, saved: Curve, power: Deciwatts) -> Wish {
+fn Pilot.check_motor(edit self, saved: Curve, power: Deciwatts, opening: Opening) -> Wish {
   @is_motor_checked = true
   if not saved.is_same_motor(power, @settings.is_tight()) {
     @knowledge.runs_until_survey = 0
     return :run(@starting_speed())
   }
 
-  @follow_depth(saved.depth_at(@opening().speed, @opening().settled))
+  @follow_depth(saved.depth_at(opening.speed, opening.settled), opening)
 }
 
-fn Pilot.follow_depth(edit self, depth: Depth) -> Wish {
+fn Pilot.follow_depth(edit self, depth: Depth, opening: Opening) -> Wish {
   // By the run's first depth the motor's power is known, which the check valve is judged by.
   if @progress.depth is none {
-    @judge_check_valve()
+    shutoff = @shutoff()
+    check_valve.judge(edit @knowledge.is_check_valve_leaking, opening, shutoff, @seconds_off)
     @progress.first_depth = depth
   }
 
@@ -203,8 +187,8 @@ fn Pilot.follow_depth(edit self, depth: Depth) -> Wish {
   :run(if @progress.has_slowed { :hz45 } else { :hz50 })
 }
 
-fn Pilot.continue_survey(edit self, speed: Speed, power: Deciwatts) -> Wish {
-  match @progress.survey.add(speed, power) {
+fn Pilot.continue_survey(edit self, measurement: Measurement) -> Wish {
+  match @progress.survey.add(measurement.speed, measurement.power) {
     :go_to(slower) => :run(slower)
     :rejected => :stop(:odd_load)
     :learned(learned) => {
@@ -213,7 +197,7 @@ fn Pilot.continue_survey(edit self, speed: Speed, power: Deciwatts) -> Wish {
       @is_motor_checked = true
       @knowledge.runs_until_survey = runs_per_survey
       Panel.show(:surveyed(learned))
-      @follow_depth(learned.depth)
+      @follow_depth(learned.depth, measurement.opening)
     }
   }
 }
