@@ -1,13 +1,14 @@
 // Decides what the pump should be doing, from what it has learned. The interlock may overrule it.
 import ./check_valve
-import ./curve { Curve, Survey }
+import ./curve { Curve }
+import ./gauge { Gauge }
 import ./hardware { Reading, Speed }
 import ./interlock { Wish, is_under }
 import ./panel { Panel, RunSummary }
 import ./pump { Deciwatts, Depth, Shutoff }
 import ./reason { Reason }
-import ./record { Knowledge, runs_per_survey }
-import ./refill { Recovery, Refill }
+import ./record { Knowledge }
+import ./refill { Recovery }
 import ./run { Measurement, Opening, Run }
 import ./settings { Settings }
 
@@ -17,20 +18,17 @@ const slow_above_rest: Depth = 800
 pub type Pilot {
   pub readonly settings: Settings,
   pub readonly knowledge: Knowledge,
+  gauge: Gauge,
   run: Run? = none,
   progress: Progress = Progress {},
 
   // These aren't saved, since after a reset there's no telling how long the pump has been off.
   depth_at_stop: Depth? = none,
   seconds_off: Size = 0,
-
-  // Whether the curve has been compared with the motor since the last reset.
-  is_motor_checked: Bool = false,
 }
 
 // What the pilot has found out in the current run.
 data Progress {
-  survey: Survey = Survey.new(),
   depth: Depth? = none,
   millilitres: Size = 0,
   has_found_water: Bool = false,
@@ -39,45 +37,14 @@ data Progress {
   has_fitted_rest: Bool = false,
 }
 
-// The pump may have been repaired or replaced while the controller was off, so the saved curve is
-// checked, and only trusted for one more run. A motor that's a little different passes the check.
 pub fn Pilot.new(settings: Settings, saved: Knowledge) -> Pilot {
-  runs_until_survey = min(saved.runs_until_survey, 1)
-  Pilot { settings, knowledge: Knowledge { ..saved, runs_until_survey } }
+  Pilot { settings, knowledge: gauge.after_reset(saved), gauge: Gauge.new(settings) }
 }
 
 fn Pilot.rest_depth(self) -> Depth { 100 * @settings.rest_metres() }
 
-// A curve that's due to be surveyed again isn't used, since a wrong one could misjudge the very run
-// that would mend it.
-fn Pilot.trusted_curve(self) -> Curve? {
-  if @knowledge.runs_until_survey > 0 { @knowledge.curve } else { none }
-}
-
-fn Pilot.has_long_lift(self) -> Bool { @settings.pump_metres > pump.longest_short_lift_metres }
-
-// The data sheet tells the faults apart on any motor, and another motor's curve doesn't. But on a
-// long lift it only does so at full speed, so a survey's slower steps allow for a light motor.
-pub fn Pilot.shutoff(self) -> Shutoff {
-  if @is_motor_checked and @trusted_curve() is some(trusted) {
-    trusted.shutoff
-  } else if @has_long_lift() and @progress.survey.highest_shutoff() is some(highest) {
-    min(highest, pump.data_sheet_shutoff)
-  } else {
-    pump.data_sheet_shutoff
-  }
-}
-
-// A run begins at the speed at which a low well ends it, so that the depths on either side of a
-// rest have the same error. A survey begins at full speed, and so does a long lift by a motor that
-// hasn't been checked.
-fn Pilot.starting_speed(self) -> Speed {
-  if @trusted_curve() is none or (@has_long_lift() and not @is_motor_checked) {
-    :hz50
-  } else {
-    :hz45
-  }
-}
+// What the motor is taken to draw with no flow, which air and a closed valve are judged by.
+pub fn Pilot.shutoff(self) -> Shutoff { @gauge.shutoff(@knowledge) }
 
 // These are saved as soon as they change, since a run that a reset ends has no stop to save them.
 pub fn Pilot.milestones(self) -> (Curve?, Int, Bool) {
@@ -104,7 +71,7 @@ pub fn Pilot.wish(edit self, reading: Reading?) -> Wish {
       :low_water => @progress.depth is some(depth) and depth >= low
       :closed_valve =>
         reading is some(motor) and motor.hertz >= 45 and is_under(125, motor, (old self).shutoff())
-      :odd_load => (old self).trusted_curve() is none and run.speed is :hz30
+      :odd_load => (old @knowledge).trusted_curve() is none and run.speed is :hz30
       :too_slow => reading is some(motor) and motor.hertz != run.speed.hertz
       :no_answer => reading is none
       :tank_full | :air | :switched_off => false
@@ -115,7 +82,7 @@ pub fn Pilot.wish(edit self, reading: Reading?) -> Wish {
   @knowledge.rest.pass_second()
   if @knowledge.rest.pause is some(pause) { return :stop(pause.reason) }
 
-  var current = @run else return :run(@starting_speed())
+  var current = @run else return :run(@gauge.starting_speed(@knowledge))
   motor = reading else return :stop(:no_answer)
   @count_water(motor)
   wish: Wish = match current.observe(motor, pump.classify(motor, @shutoff())) {
@@ -136,15 +103,21 @@ fn Pilot.count_water(edit self, reading: Reading) {
 }
 
 fn Pilot.steer(edit self, measurement: Measurement) -> Wish {
-  Measurement { speed, power, opening } = measurement
-  trusted = @trusted_curve() else return @continue_survey(measurement)
-  if not @is_motor_checked {
-    return if speed is :hz30 { @check_motor(trusted, power, opening) } else { :run(:hz30) }
+  sounding = match @gauge.sound(edit @knowledge, measurement) {
+    :sounded(sounding) => sounding
+    :go_to(speed) => return :run(speed)
+    :rejected => return :stop(:odd_load)
   }
 
-  depth = trusted.depth_at(speed, power)
-  @learn_from_rest(trusted, depth)
-  @follow_depth(depth, opening)
+  match sounding.source {
+    :known_curve => @learn_from_rest(sounding.curve, sounding.depth)
+    :survey(replaced) => {
+      @carry_over_refill(replaced, sounding.curve)
+      Panel.show(:surveyed(sounding.curve))
+    }
+  }
+
+  @follow_depth(sounding.depth, measurement.opening)
 }
 
 // Fits the rest before this run. The depths on either side of it have to come from the same curve.
@@ -154,19 +127,6 @@ fn Pilot.learn_from_rest(edit self, measured_by: Curve, depth: Depth) {
   @knowledge.rest.note_recovery(recovery.seconds, @knowledge.refill)
   @progress.has_fitted_rest = true
   Panel.show(:fitted(@knowledge.refill.learn(recovery, measured_by.depth)))
-}
-
-// A heavier motor looks like higher water, and a lighter one like lower. The slowest speed lifts no
-// water, so it tells them apart without drawing on the well. If the motor is the same, the run's
-// first measurement gives the depth. Otherwise the run goes on as a survey.
-fn Pilot.check_motor(edit self, saved: Curve, power: Deciwatts, opening: Opening) -> Wish {
-  @is_motor_checked = true
-  if not saved.is_same_motor(power, @settings.is_tight()) {
-    @knowledge.runs_until_survey = 0
-    return :run(@starting_speed())
-  }
-
-  @follow_depth(saved.depth_at(opening.speed, opening.settled), opening)
 }
 
 fn Pilot.follow_depth(edit self, depth: Depth, opening: Opening) -> Wish {
@@ -187,27 +147,10 @@ fn Pilot.follow_depth(edit self, depth: Depth, opening: Opening) -> Wish {
   :run(if @progress.has_slowed { :hz45 } else { :hz50 })
 }
 
-fn Pilot.continue_survey(edit self, measurement: Measurement) -> Wish {
-  match @progress.survey.add(measurement.speed, measurement.power) {
-    :go_to(slower) => :run(slower)
-    :rejected => :stop(:odd_load)
-    :learned(learned) => {
-      if @knowledge.curve is some(previous) { @carry_over_refill(previous, learned) }
-      @knowledge.curve = learned
-      @is_motor_checked = true
-      @knowledge.runs_until_survey = runs_per_survey
-      Panel.show(:surveyed(learned))
-      @follow_depth(learned.depth, measurement.opening)
-    }
-  }
-}
-
-fn Pilot.carry_over_refill(edit self, previous: Curve, learned: Curve) {
-  if not learned.agrees_with(previous) {
-    // If the old curve was wrong, so were the depths that it gave.
-    @knowledge.refill = Refill.new()
+fn Pilot.carry_over_refill(edit self, replaced: Curve?, learned: Curve) {
+  if replaced is none {
     @depth_at_stop = none
-  } else if learned.depth < @rest_depth() {
+  } else if replaced is some(previous) and learned.depth < @rest_depth() {
     // If the well is still low, the survey drew about as much as the rest brought back, and any
     // well would look slow.
     @learn_from_rest(previous, previous.depth_at(:hz45, learned.normal[Int(Speed.hz45)]))
@@ -215,15 +158,17 @@ fn Pilot.carry_over_refill(edit self, previous: Curve, learned: Curve) {
 }
 
 pub fn Pilot.note_start(edit self) {
-  @run = Run.new(@starting_speed())
+  @run = Run.new(@gauge.starting_speed(@knowledge))
   @progress = Progress {}
   Panel.show(:started)
 }
 
 pub fn Pilot.note_stop(edit self, reason: Reason) {
   // After air, a closed valve or water that was already low, the next run is a survey.
-  claim if reason is :air | :closed_valve { @trusted_curve() is none }
-  claim if reason is :low_water and not old @progress.has_found_water { @trusted_curve() is none }
+  claim if reason is :air | :closed_valve { @knowledge.trusted_curve() is none }
+  claim if reason is :low_water and not old @progress.has_found_water {
+    @knowledge.trusted_curve() is none
+  }
 
   ended = @run.take() else panic("a stop follows a start")
   @knowledge.stops[Int(reason)] += 1
@@ -231,12 +176,7 @@ pub fn Pilot.note_stop(edit self, reason: Reason) {
   @seconds_off = 0
   if reason is :low_water { @note_untimed_rest() }
   @knowledge.rest.begin(reason, @knowledge.refill, @settings)
-  @knowledge.runs_until_survey = if @casts_doubt_on_curve(reason) {
-    0
-  } else {
-    max(@knowledge.runs_until_survey - 1, 0)
-  }
-
+  @gauge.note_stop(edit @knowledge, reason, @progress.has_found_water)
   Panel.show(:stopped(RunSummary {
     reason,
     seconds: ended.seconds,
@@ -252,9 +192,4 @@ fn Pilot.note_untimed_rest(edit self) {
   if @progress.has_fitted_rest or not @progress.has_found_water { return }
   depth = @progress.first_depth else return
   if @knowledge.refill.note_untimed_rest(depth) is some(fit) { Panel.show(:fitted(fit)) }
-}
-
-// A worn or replaced motor can look like any of these.
-fn Pilot.casts_doubt_on_curve(self, reason: Reason) -> Bool {
-  reason is :air | :closed_valve or (reason is :low_water and not @progress.has_found_water)
 }

@@ -43,18 +43,18 @@ fn Pilot.pump_for(edit self, time: Duration, metres: F64, load: F64 = 1.0) -> Wi
 fn surveyed(settings: Settings = Settings {}) -> Pilot {
   var pilot = Pilot.new(settings, Knowledge {})
   pilot.start()
-  expect pilot.pump_for(2m, 40.0) == :run(:hz50) and pilot.trusted_curve() is not none
+  expect pilot.pump_for(2m, 40.0) == :run(:hz50) and pilot.knowledge.trusted_curve() is not none
   pilot
 }
 
 test "low water calls for a survey only if the run never found it any higher" {
   var pilot = surveyed()
   expect pilot.pump_for(1m, 57.0) == :stop(:low_water)
-  expect pilot.trusted_curve() is not none
+  expect pilot.knowledge.trusted_curve() is not none
 
   pilot.start()
   expect pilot.pump_for(1m, 57.0) == :stop(:low_water)
-  expect pilot.trusted_curve() is none
+  expect pilot.knowledge.trusted_curve() is none
 }
 
 test "after a reset, it checks the motor at 30 Hz, and surveys at once if that's over 1% out" {
@@ -63,10 +63,11 @@ test "after a reset, it checks the motor at 30 Hz, and surveys at once if that's
   pilot.start()
   expect pilot.pump_for(56s, 40.0, load) == :run(:hz30)
   expect pilot.pump_for(16s, 40.0, load) == :run(:hz50)
-  expect (pilot.trusted_curve() is not none) == is_same
+  expect (pilot.knowledge.trusted_curve() is not none) == is_same
 
   // Either way, it's soon at full speed with a curve that it trusts, and stays there.
-  expect pilot.pump_for(80s, 40.0, load) == :run(:hz50) and pilot.trusted_curve() is not none
+  expect pilot.pump_for(80s, 40.0, load) == :run(:hz50)
+    and pilot.knowledge.trusted_curve() is not none
   for _ in 0..10 { expect pilot.pump_for(16s, 40.0, load) == :run(:hz50) }
 }
 
@@ -76,7 +77,7 @@ test "with a raised pump or the smallest margin, the motor has to be within half
   var pilot = Pilot.new(settings, surveyed().knowledge)
   pilot.start()
   _ = pilot.pump_for(72s, 40.0, load)
-  expect (pilot.trusted_curve() is not none) == is_same
+  expect (pilot.knowledge.trusted_curve() is not none) == is_same
 }
 
 test "after a reset, a well that's already low gives no more water once it has been measured" {
@@ -176,10 +177,10 @@ test "a curve lasts for 50 runs however they end, or for one after a reset" {
   }
 
   for _ in 0..runs {
-    expect pilot.trusted_curve() is not none
+    expect pilot.knowledge.trusted_curve() is not none
     expect pilot.pump_for(2m, 40.0) == :run(:hz50)
     pilot.restart(reason)
   }
 
-  expect pilot.trusted_curve() is none
+  expect pilot.knowledge.trusted_curve() is none
 }

@@ -26,6 +26,12 @@ pub const runs_per_survey = 50
 
 type RunsUntilSurvey = Int where 0 <= it <= runs_per_survey
 
+// A curve that's due to be surveyed again isn't used, since a wrong one could misjudge the very run
+// that would mend it.
+pub fn Knowledge.trusted_curve(self) -> Curve? {
+  if @runs_until_survey > 0 { @curve } else { none }
+}
+
 pub Record is Bytes { is_saved = true }
 
 pub type Stored = blank | found(Record) | damaged
