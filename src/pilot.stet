@@ -1,14 +1,14 @@
 // Decides what the pump should be doing, from what it has learned. The interlock may overrule it.
 import ./check_valve
 import ./curve { Curve }
-import ./gauge { Gauge }
+import ./downtime { Downtime }
+import ./gauge { Gauge, Sounding }
 import ./hardware { Reading, Speed }
 import ./interlock { Wish, is_under }
 import ./panel { Panel, RunSummary }
 import ./pump { Deciwatts, Depth, Shutoff }
 import ./reason { Reason }
 import ./record { Knowledge }
-import ./refill { Recovery }
 import ./run { Measurement, Opening, Run }
 import ./settings { Settings }
 
@@ -21,10 +21,7 @@ pub type Pilot {
   gauge: Gauge,
   run: Run? = none,
   progress: Progress = Progress {},
-
-  // These aren't saved, since after a reset there's no telling how long the pump has been off.
-  depth_at_stop: Depth? = none,
-  seconds_off: Size = 0,
+  downtime: Downtime = Downtime.new(depth_before: none),
 }
 
 // What the pilot has found out in the current run.
@@ -33,8 +30,6 @@ data Progress {
   millilitres: Size = 0,
   has_found_water: Bool = false,
   has_slowed: Bool = false,
-  first_depth: Depth? = none,
-  has_fitted_rest: Bool = false,
 }
 
 pub fn Pilot.new(settings: Settings, saved: Knowledge) -> Pilot {
@@ -78,7 +73,7 @@ pub fn Pilot.wish(edit self, reading: Reading?) -> Wish {
     }
   }
 
-  if @run is none { @seconds_off += 1 }
+  if @run is none { @downtime.pass_second() }
   @knowledge.rest.pass_second()
   if @knowledge.rest.pause is some(pause) { return :stop(pause.reason) }
 
@@ -109,34 +104,19 @@ fn Pilot.steer(edit self, measurement: Measurement) -> Wish {
     :rejected => return :stop(:odd_load)
   }
 
-  match sounding.source {
-    :known_curve => @learn_from_rest(sounding.curve, sounding.depth)
-    :survey(replaced) => {
-      @carry_over_refill(replaced, sounding.curve)
-      Panel.show(:surveyed(sounding.curve))
-    }
-  }
-
-  @follow_depth(sounding.depth, measurement.opening)
+  if @progress.depth is none { @learn_from_first_depth(sounding, measurement.opening) }
+  @follow_depth(sounding.depth)
 }
 
-// Fits the rest before this run. The depths on either side of it have to come from the same curve.
-fn Pilot.learn_from_rest(edit self, measured_by: Curve, depth: Depth) {
-  from = @depth_at_stop.take() else return
-  recovery = Recovery { from, to: depth, seconds: @seconds_off }
-  @knowledge.rest.note_recovery(recovery.seconds, @knowledge.refill)
-  @progress.has_fitted_rest = true
-  Panel.show(:fitted(@knowledge.refill.learn(recovery, measured_by.depth)))
+// By now the motor's power is known too, which the check valve is judged by.
+fn Pilot.learn_from_first_depth(edit self, first: Sounding, opening: Opening) {
+  @downtime.finish(edit @knowledge, first, has_found_water: first.depth < @rest_depth())
+  if first.source is :survey(_) { Panel.show(:surveyed(first.curve)) }
+  edit is_leaking = @knowledge.is_check_valve_leaking
+  check_valve.judge(edit is_leaking, opening, first.curve.shutoff, @downtime.seconds)
 }
 
-fn Pilot.follow_depth(edit self, depth: Depth, opening: Opening) -> Wish {
-  // By the run's first depth the motor's power is known, which the check valve is judged by.
-  if @progress.depth is none {
-    shutoff = @shutoff()
-    check_valve.judge(edit @knowledge.is_check_valve_leaking, opening, shutoff, @seconds_off)
-    @progress.first_depth = depth
-  }
-
+fn Pilot.follow_depth(edit self, depth: Depth) -> Wish {
   @progress.depth = depth
   if depth >= @rest_depth() { return :stop(:low_water) }
   @progress.has_found_water = true
@@ -145,16 +125,6 @@ fn Pilot.follow_depth(edit self, depth: Depth, opening: Opening) -> Wish {
   // A run doesn't speed up again after this, so that noise can't make it hunt.
   if depth >= @rest_depth() - slow_above_rest { @progress.has_slowed = true }
   :run(if @progress.has_slowed { :hz45 } else { :hz50 })
-}
-
-fn Pilot.carry_over_refill(edit self, replaced: Curve?, learned: Curve) {
-  if replaced is none {
-    @depth_at_stop = none
-  } else if replaced is some(previous) and learned.depth < @rest_depth() {
-    // If the well is still low, the survey drew about as much as the rest brought back, and any
-    // well would look slow.
-    @learn_from_rest(previous, previous.depth_at(:hz45, learned.normal[Int(Speed.hz45)]))
-  }
 }
 
 pub fn Pilot.note_start(edit self) {
@@ -172,9 +142,8 @@ pub fn Pilot.note_stop(edit self, reason: Reason) {
 
   ended = @run.take() else panic("a stop follows a start")
   @knowledge.stops[Int(reason)] += 1
-  @depth_at_stop = @progress.depth
-  @seconds_off = 0
-  if reason is :low_water { @note_untimed_rest() }
+  if reason is :low_water { @downtime.note_drawn_down(edit @knowledge.refill) }
+  @downtime = Downtime.new(depth_before: @progress.depth)
   @knowledge.rest.begin(reason, @knowledge.refill, @settings)
   @gauge.note_stop(edit @knowledge, reason, @progress.has_found_water)
   Panel.show(:stopped(RunSummary {
@@ -185,11 +154,4 @@ pub fn Pilot.note_stop(edit self, reason: Reason) {
   }))
 
   if @knowledge.rest.pause is some(pause) { Panel.show(:resting(pause.seconds_left)) }
-}
-
-// This waits until a run has drawn the well down, so that a spate of resets only counts once.
-fn Pilot.note_untimed_rest(edit self) {
-  if @progress.has_fitted_rest or not @progress.has_found_water { return }
-  depth = @progress.first_depth else return
-  if @knowledge.refill.note_untimed_rest(depth) is some(fit) { Panel.show(:fitted(fit)) }
 }
