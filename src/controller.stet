@@ -1,4 +1,5 @@
 // The pump's controller: once a second it reads its inputs, decides, and commands the drive.
+import ./curve { Curve }
 import ./hardware { Drive, Float }
 import ./interlock { Change, Interlock, Sensed, is_air }
 import ./panel { Panel }
@@ -62,7 +63,7 @@ pub fn Controller.tick(edit self) {
   }
 
   sensed = Sensed { is_tank_full: Float.is_tank_full(), reading: Drive.read() }
-  known = @pilot.milestones()
+  earlier = @milestones()
   shutoff = @pilot.shutoff()
   wish = @pilot.wish(sensed.reading)
   var change = @interlock.step(sensed, shutoff, wish)
@@ -76,7 +77,7 @@ pub fn Controller.tick(edit self) {
 
   Drive.command(@interlock.speed)
   @note(change)
-  if @pilot.milestones() != known { @save_changes() }
+  if @milestones() != earlier { @save_changes() }
   @retry_saving_rest()
   @checkpoint()
 }
@@ -90,6 +91,17 @@ pub fn Controller.switch_off(edit self) {
 
 pub fn Controller.record(self) -> Record {
   Record { starts: @interlock.starts, knowledge: @pilot.knowledge }
+}
+
+// These are saved as soon as they change, since a run that a reset ends has no stop to save them.
+data Milestones { curve: Curve?, rest_doublings: Int, is_check_valve_leaking: Bool }
+
+fn Controller.milestones(self) -> Milestones {
+  Milestones {
+    curve: @pilot.knowledge.curve,
+    rest_doublings: @pilot.knowledge.rest.doublings,
+    is_check_valve_leaking: @pilot.knowledge.is_check_valve_leaking,
+  }
 }
 
 fn Controller.note(edit self, change: Change) {

@@ -1,6 +1,8 @@
-// One run of the pump, from a start to a stop. It turns noisy readings into measurements.
+// One run of the pump, from a start to a stop. It turns noisy readings into measurements, and
+// follows the water down.
 import ./hardware { Reading, Speed, Watts }
-import ./pump { Deciwatts, Load }
+import ./interlock { Wish }
+import ./pump { Deciwatts, Depth, Load }
 import ./reason { Reason }
 
 // Long enough to fill an empty pipe, after which the load depends only on the water's depth.
@@ -16,6 +18,9 @@ const early_readings = 4
 // This many bad readings before the next measurement end the run, so it never goes on blind.
 const closed_valve_readings = 5
 const off_speed_readings = 10
+
+// Near the pump, it slows down, which is gentler on the well and makes the depth easier to read.
+const slow_above_rest: Depth = 800
 
 // How a run began: the power in its first seconds, and at its first measurement.
 pub data Opening { speed: Speed, early: Deciwatts, settled: Deciwatts }
@@ -41,9 +46,15 @@ data Window { good: List<Watts> = [], no_flow: Int = 0, off_speed: Int = 0 }
 pub type Run {
   pub speed: Speed,
   pub readonly seconds: Int = 0,
+  pub millilitres: Size = 0,
   window: Window = Window {},
   early: List<Watts> = [],
   opening: Opening? = none,
+
+  // The latest depth, and whether any has been above the one at which the well is rested.
+  pub readonly depth: Depth? = none,
+  pub readonly has_found_water: Bool = false,
+  has_slowed: Bool = false,
 }
 
 pub fn Run.new(speed: Speed) -> Run { Run { speed } }
@@ -72,4 +83,14 @@ pub fn Run.observe(edit self, reading: Reading, load: Load) -> Finding {
   opening = @opening else Opening { speed: @speed, early: mean_power(@early), settled: power }
   @opening = opening
   :measured(Measurement { speed: @speed, power, opening })
+}
+
+pub fn Run.follow_depth(edit self, depth: Depth, rest_depth: Depth) -> Wish {
+  @depth = depth
+  if depth >= rest_depth { return :stop(:low_water) }
+  @has_found_water = true
+
+  // A run doesn't speed up again after this, so that noise can't make it hunt.
+  if depth >= rest_depth - slow_above_rest { @has_slowed = true }
+  :run(if @has_slowed { :hz45 } else { :hz50 })
 }
