@@ -51,5 +51,5 @@ fn by_same_curve(first: Sounding, has_found_water: Bool) -> (Curve, Depth)? {
 // of resets only counts once.
 pub fn Downtime.note_drawn_down(self, edit refill: Refill) {
   depth = @unfitted_depth else return
-  if refill.note_untimed_rest(depth) is some(fit) { Panel.show(:fitted(fit)) }
+  if refill.note_untimed_rest(depth) is :refitted(fit) { Panel.show(:fitted(fit)) }
 }

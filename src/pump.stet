@@ -11,8 +11,9 @@ const outlet_metres = 8.0
 
 pub type Deciwatts = Int where 0 <= it <= 100_000
 
-// In centimetres below the ground. The pump can't lift from deeper than the top of this range.
-pub type Depth = Int where 0 <= it <= 10_200
+// Depths are in centimetres below the ground. The pump can't lift from deeper than this.
+const deepest = 10_200
+pub type Depth = Int where 0 <= it <= deepest
 
 // The watts that the pump takes at 50 Hz when it's full of water but moving none.
 pub type Shutoff = Int where 600 <= it <= 1000
@@ -66,9 +67,11 @@ pub fn depth(speed: Speed, power: Deciwatts, shutoff: Shutoff) -> Depth {
   head = shutoff_head_metres * speed_ratio(speed.hertz).powi(2)
     - metres_lost_per_flow_squared * flow * flow
 
-  // The water can't stand above the ground, whatever the power suggests.
-  (100.0 * (head - outlet_metres)).round().to_int_clamped(0, 10_200)
+  nearest_depth(head - outlet_metres)
 }
+
+// The water can't stand above the ground or out of the pump's reach, whatever an estimate suggests.
+pub fn nearest_depth(metres: F64) -> Depth { (100.0 * metres).round().to_int_clamped(0, deepest) }
 
 pub fn reach(speed: Speed) -> Depth { depth(speed, 0, data_sheet_shutoff) }
 

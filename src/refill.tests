@@ -1,3 +1,6 @@
+import codec
+import ./record
+
 // A well with its water table at 40 m and a half-life of an hour.
 const exact = [
   Recovery { from: 5600, to: 4800, seconds: 3600 },
@@ -33,12 +36,15 @@ test "a fit outlasts 19 rests that can't be timed, and is dropped at the 20th" {
   var refill = Refill.new()
   fit = refill.learn(exact[0], 4000)
   for _ in 0..17 {
-    expect refill.note_untimed_rest(4800) is none and refill.fit == fit
+    expect refill.note_untimed_rest(4800) is :unchanged and refill.fit == fit
   }
 
-  for _ in 0..2 { expect refill.note_untimed_rest(4800) == refill.fit }
+  for _ in 0..2 {
+    expect refill.note_untimed_rest(4800) is :refitted(latest) and refill.fit == latest
+  }
+
   expect refill.fit is not none
-  expect refill.note_untimed_rest(4800) is none and refill.fit is none
+  expect refill.note_untimed_rest(4800) is :dropped and refill.fit is none
 }
 
 test "a stop that's far shorter than the half-life doesn't keep a fit from being dropped" {
@@ -66,6 +72,27 @@ test "any recovery gives a fit" (known: Refill, recovery: Recovery, surveyed_dep
   var refill = known
   fit = refill.learn(recovery, surveyed_depth)
   expect refill.fit == fit
+}
+
+test "a saved record tells the rests that were timed from those that weren't" {
+  // This was saved after `run v --for 4h --tank 50000 --reset 70m`, whose reset is in a rest.
+  encoded = codec.from_base64("""
+    gny0XsCCAAD6+gLpFCMDEQ4RDhEOEQ4RDhEOEQ4RDhEOEQ4RDhEOEQ4RDhEOEQ4RDhEOEQ6HczMaiSyfzqOLyCrX
+    ve4YMIILBMjSdINhCrgVXKsZaxMZBhYZUAmDYQq4FVyrGZMTGegVGQgHg2EKuBVcqxkoEBkoEACDYQq4FVyrGQMT
+    GQMTAINhCrgVXKsZKBAZKBAA4ODg4ODg4ODg4ODg4ODggmWCxoQZNBAZKAqDmxqfYNl6GSADGREU6QXABrYKwRbE
+    JLY1SAADAAAAAAABGuZGUYOjJJiUCaMAA+AAN8ZFEQ==
+    """)
+    else panic("not base64")
+
+  saved = record.decode(encoded) else panic("it doesn't open")
+  expect saved.knowledge.refill.recent.filter_map(slot => slot) == [
+    :recovery(Recovery { from: 5638, to: 4971, seconds: 2384 }),
+    :recovery(Recovery { from: 5608, to: 5011, seconds: 1800 }),
+    :standing(4136),
+    :standing(4867),
+    :standing(4136),
+  ]
+  expect record.encode(saved) == encoded
 }
 
 type Metres = Int where 35 <= it <= 54
