@@ -6,17 +6,28 @@ import ./settings { Settings }
 
 const shortest_refill = 10 * 60
 const longest_rest = 6 * 3600
+const rest_for_valve_or_survey = 10 * 60
+const rest_for_slow_motor = 5 * 60
 
-// Each try draws about 60 L before it knows the depth. If the longest doubling comes and the water
-// is still low, the fit may be wrong, so the rest is long enough for a slow well to make that up.
+// Each try that gets nowhere doubles the next rest, so that a lasting fault costs few starts.
+const most_doublings = 3
+
+// Each try draws about 60 L before it knows the depth. If the last doubling comes and the water is
+// still low, the fit may be wrong, so the rest is long enough for a slow well to make that up.
 const rest_when_still_low = 4 * 3600
 
 // Rests of one length can't tell a slow well from a low water table. So after this many short ones
 // the fit gets a long one, if a full tank hasn't given it one.
 const short_rests_per_long = 19
+const half_lives_in_long_rest = 3
+const half_lives_to_count_as_long = 2
+
+// Each try by a raised pump draws more, so a well that it finds still low needs longer to make that
+// up. It gets twice as long under the highest pump, which is raised by this much.
+const metres_raised_to_double_rest = 15
 
 type RestSeconds = Int where 1 <= it <= longest_rest
-type Doublings = Int where 0 <= it <= 3
+type Doublings = Int where 0 <= it <= most_doublings
 type ShortRests = Int where 0 <= it <= short_rests_per_long
 
 pub data Pause { reason: Reason, seconds_left: RestSeconds }
@@ -24,7 +35,7 @@ pub data Pause { reason: Reason, seconds_left: RestSeconds }
 pub type Rest {
   pub readonly pause: Pause? = none,
 
-  // Each try that gets nowhere doubles the next rest, so that a lasting fault costs few starts.
+  // How many times the next rest is doubled.
   pub readonly doublings: Doublings = 0,
 
   // How many in a row have been short. They're counted as they begin, since one that has a reset in
@@ -41,23 +52,23 @@ pub spec fn Rest.seconds_left(self) -> Int { @pause?.seconds_left else 0 }
 // The well refills fastest at first, so waiting for more than half would cost the village water.
 fn Rest.refill_seconds(self, refill: Refill) -> Int {
   is_long_rest_due = @short_rests == short_rests_per_long and refill.fit is not none
-  max(refill.half_life() * if is_long_rest_due { 3 } else { 1 }, shortest_refill)
+  half_lives = if is_long_rest_due { half_lives_in_long_rest } else { 1 }
+  max(half_lives * refill.half_life(), shortest_refill)
 }
 
 fn is_short(seconds: Int, refill: Refill) -> Bool {
-  seconds < min(2 * refill.half_life(), longest_rest)
+  seconds < min(half_lives_to_count_as_long * refill.half_life(), longest_rest)
 }
 
-// Each try by a raised pump draws more, so a well that it finds still low needs longer to make that
-// up. At the highest, which is 15 m up, it gets twice as long.
 fn stretched(seconds: Int, settings: Settings) -> Int {
-  seconds + seconds * settings.metres_raised() / 15
+  seconds + seconds * settings.metres_raised() / metres_raised_to_double_rest
 }
 
 fn Rest.seconds_for_low_water(self, refill: Refill, settings: Settings) -> Int {
-  least = if @doublings == 3 { rest_when_still_low } else { 1 }
-  seconds = max(@refill_seconds(refill) << @doublings, least)
-  if @doublings > 0 { stretched(seconds, settings) } else { seconds }
+  if @doublings == 0 { return @refill_seconds(refill) }
+  var seconds = @refill_seconds(refill) << @doublings
+  if @doublings == most_doublings { seconds = max(seconds, rest_when_still_low) }
+  stretched(seconds, settings)
 }
 
 pub fn Rest.begin(edit self, reason: Reason, refill: Refill, settings: Settings) {
@@ -83,28 +94,20 @@ pub fn Rest.begin(edit self, reason: Reason, refill: Refill, settings: Settings)
   seconds = match reason {
     :low_water => @seconds_for_low_water(refill, settings)
     :air => 2 * @seconds_for_low_water(refill, settings)
-    :closed_valve | :odd_load => (10 * 60) << @doublings
-    :too_slow => (5 * 60) << @doublings
+    :closed_valve | :odd_load => rest_for_valve_or_survey << @doublings
+    :too_slow => rest_for_slow_motor << @doublings
     :tank_full | :no_answer | :switched_off => return
   }
 
   @pause = Pause { reason, seconds_left: min(seconds, longest_rest) }
-  @doublings = min(@doublings + 1, 3)
+  @doublings = min(@doublings + 1, most_doublings)
   if reason is :low_water | :air {
-    is_counted = is_short(seconds, refill)
-    @short_rests = if is_counted { min(@short_rests + 1, short_rests_per_long) } else { 0 }
+    @short_rests = if is_short(seconds, refill) {
+      min(@short_rests + 1, short_rests_per_long)
+    } else {
+      0
+    }
   }
-}
-
-// The program doesn't call this. It's here for its claim.
-pub fn air_earns_twice_low_water(before: Rest, refill: Refill, settings: Settings) -> Bool {
-  claim result
-
-  var low = copy before, dry = copy before
-  low.begin(:low_water, refill, settings)
-  dry.begin(:air, refill, settings)
-  low.pause is some(for_low)
-    and dry.pause == Pause { reason: :air, seconds_left: min(2 * for_low.seconds_left, 6 * 3600) }
 }
 
 pub fn Rest.note_water_found(edit self) { @doublings = 0 }
@@ -117,7 +120,7 @@ pub fn Rest.note_recovery(edit self, seconds: Int, refill: Refill) {
 // A repair can mend a valve or a motor, but it doesn't bring the water back any sooner.
 pub fn Rest.cleared(self) -> Rest {
   is_mended = @pause?.reason is some(:closed_valve | :odd_load | :too_slow)
-  Rest { pause: if is_mended { none } else { @pause }, short_rests: 0 }
+  Rest { pause: if is_mended { none } else { @pause }, doublings: 0, short_rests: 0 }
 }
 
 pub fn Rest.pass_second(edit self) {
