@@ -3,7 +3,7 @@ import cli
 import error
 import file_details
 import io
-import ./options { Changes, Command, Run }
+import ./options { Command, RunOptions, SetupOptions }
 import ./panel { Event }
 import ./record { Memory }
 import ./record_file { RecordFile }
@@ -39,7 +39,7 @@ fn print_lines(lines: [Text]) {
   for line in lines { Console.print(line) }
 }
 
-fn log_event(options: Run, now: Int, event: Event) {
+fn log_event(options: RunOptions, now: Int, event: Event) {
   // The totals alone wouldn't show that the record was lost.
   if not options.quiet or event is :record_damaged { Console.print(report.event_line(now, event)) }
 }
@@ -49,8 +49,8 @@ fn print_settings_first(saved: Settings?) {
   if saved is some(settings) { print_lines(report.settings_summary(settings) + [""]) }
 }
 
-fn simulate_site(options: Run, settings: Settings?) {
-  var simulation = Simulation.new(options.setup(settings else Settings {}))
+fn simulate_site(options: RunOptions, settings: Settings?) {
+  var simulation = Simulation.new(options.site_plan(settings else Settings {}))
   simulation.run_until(options.time.seconds(), (site, event) => log_event(options, site.now, event))
   simulation.switch_off((site, event) => log_event(options, site.now, event))
 
@@ -65,7 +65,7 @@ fn simulate_site(options: Run, settings: Settings?) {
   print_lines(report.site_summary(simulation.site))
 }
 
-fn run(folder: Path, options: Run) {
+fn run(folder: Path, options: RunOptions) {
   var file = RecordFile.open(folder)
 
   // The folder is locked by now, so no setup can change these during the run.
@@ -91,8 +91,8 @@ fn show(path: Path) {
   }
 }
 
-fn set_up(folder: Path, changes: Changes) {
-  print_lines(report.settings_summary(settings_file.change(folder, changes)))
+fn set_up(folder: Path, options: SetupOptions) {
+  print_lines(report.settings_summary(settings_file.change(folder, options)))
 }
 
 fn clear(folder: Path) {
@@ -105,7 +105,7 @@ fn main() -> u8 {
   match command {
     :run(folder, options) => run(folder.path(), options)
     :show(folder) => show(folder.path())
-    :setup(folder, changes) => set_up(folder.path(), changes)
+    :setup(folder, options) => set_up(folder.path(), options)
     :clear(folder) => clear(folder.path())
   } catch e {
     return io.report(1, "wellpump: {e}")

@@ -2,7 +2,7 @@
 import cli
 import ./settings { MarginMetres, PumpMetres, Settings, StartLimit }
 import ./sim/fault { Fault, Offset }
-import ./sim/site { Setup }
+import ./sim/site { SitePlan }
 
 type RunTime = Duration where it >= 1s, "has to be at least 1s"
 type WaterTable = Int where 35 <= it <= 70
@@ -17,14 +17,14 @@ type Backspin = Duration
 
 // Runs a simulated well pump, and rests the well before it runs dry.
 pub type Command =
-  | run(folder: cli.File, Run)        // run the pump, keeping the controller's record in FOLDER
-  | show(folder: cli.File)            // print the settings and the record that are in FOLDER
-  | setup(folder: cli.File, Changes)  // change the settings that are kept in FOLDER
-  | clear(folder: cli.File)           // clear the record that's in FOLDER, after a repair
+  | run(folder: cli.File, RunOptions)  // run the pump, keeping the controller's record in FOLDER
+  | show(folder: cli.File)  // print the settings and the record that are in FOLDER
+  | setup(folder: cli.File, SetupOptions)  // change the settings that are kept in FOLDER
+  | clear(folder: cli.File)  // clear the record that's in FOLDER, after a repair
 
 pub Command is cli.Cli
 
-pub data Run {
+pub data RunOptions {
   quiet: Bool,                   // print only the totals
   time: RunTime = 24h,           // how long to simulate, from midnight
   water_table: WaterTable = 40,  // the depth of the rested water; the pump is at 60 if never set
@@ -40,7 +40,7 @@ pub data Run {
   fault: List<Fault>,
 }
 
-pub Run is cli.Cli {
+pub RunOptions is cli.Cli {
   quiet as "-q --quiet"
   time as "--for TIME"
   water_table as "--water-table METRES"
@@ -52,8 +52,8 @@ pub Run is cli.Cli {
   fault as "--fault FAULT"
 }
 
-pub fn Run.setup(self, settings: Settings) -> Setup {
-  Setup {
+pub fn RunOptions.site_plan(self, settings: Settings) -> SitePlan {
+  SitePlan {
     settings,
     water_table: F64(@water_table),
     half_life: @refill,
@@ -67,25 +67,25 @@ pub fn Run.setup(self, settings: Settings) -> Setup {
 }
 
 // An option that's left out keeps its value.
-pub data Changes {
+pub data SetupOptions {
   pump_depth: PumpMetres?,  // where the pump hangs; 60 if never set
   margin: MarginMetres?,    // the water left above the pump at a rest; 4 if never set
   starts: StartLimit?,      // the most in any hour; 6 if never set
   backspin: Backspin?,      // the wait before a restart, from 1m to 30m; 2m if never set
 }
 
-pub Changes is cli.Cli {
+pub SetupOptions is cli.Cli {
   pump_depth as "--pump-depth METRES"
   margin as "--margin METRES"
   starts as "--starts N"
   backspin as "--backspin TIME"
 }
 
-pub fn Changes.is_complete(self) -> Bool {
+pub fn SetupOptions.is_complete(self) -> Bool {
   @pump_depth is not none and @margin is not none and @starts is not none and @backspin is not none
 }
 
-pub fn Changes.applied_to(self, earlier: Settings) -> Settings {
+pub fn SetupOptions.applied_to(self, earlier: Settings) -> Settings {
   Settings {
     pump_metres: @pump_depth else earlier.pump_metres,
     margin_metres: @margin else earlier.margin_metres,

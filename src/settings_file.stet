@@ -1,7 +1,7 @@
 // Keeps the settings in a file of their own, so that nothing that happens to the record affects
 // them, and a setup never has to write the record.
 import error
-import ./options { Changes }
+import ./options { SetupOptions }
 import ./settings { Settings }
 import ./well_folder { WellFolder }
 
@@ -15,10 +15,10 @@ pub fn read(folder: WellFolder) -> Settings? {
 }
 
 // Returns the new settings. Fails with :busy if a run or a clear is using the folder.
-pub fn change(path: Path, changes: Changes) -> Settings {
+pub fn change(path: Path, options: SetupOptions) -> Settings {
   folder = WellFolder.lock_or_create(path)
-  earlier = if changes.is_complete() { none } else { read(folder) }
-  changed = changes.applied_to(earlier else Settings {})
+  earlier = if options.is_complete() { none } else { read(folder) }
+  changed = options.applied_to(earlier else Settings {})
   folder.save("settings", settings.encode(changed))
   changed
 }

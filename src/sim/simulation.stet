@@ -2,7 +2,7 @@
 import ../controller { Controller }
 import ../hardware { Drive, Float }
 import ../panel { Event, Panel }
-import ./site { Setup, Site }
+import ./site { Site, SitePlan }
 
 type Inbox { events: List<Event> = [] }
 
@@ -18,10 +18,10 @@ pub type Simulation {
 }
 
 // The caller provides the controller's memory.
-pub fn Simulation.new(setup: Setup) -> Simulation {
+pub fn Simulation.new(plan: SitePlan) -> Simulation {
   var inbox = Inbox {}
-  controller = with Panel = edit inbox { Controller.boot(setup.settings) }
-  Simulation { site: Site.new(setup), controller, inbox }
+  controller = with Panel = edit inbox { Controller.boot(plan.settings) }
+  Simulation { site: Site.new(plan), controller, inbox }
 }
 
 // Passes each event to `on_event`, with the site as it was at that moment.
@@ -47,7 +47,7 @@ pub fn Simulation.switch_off(edit self, on_event: fn(Site, Event)) {
 // The controller loses all that it hasn't saved.
 fn Simulation.reset(edit self) {
   @inbox.events.push(:reset)
-  @controller = with Panel = edit @inbox { Controller.boot(@site.setup.settings) }
+  @controller = with Panel = edit @inbox { Controller.boot(@site.plan.settings) }
 }
 
 fn Simulation.deliver_events(edit self, on_event: fn(Site, Event)) {

@@ -21,9 +21,9 @@ FakeMemory is Memory {
 data Entry { time: Duration, depth: F64, event: Event }
 data Outcome { entries: List<Entry>, site: Site, record: Record }
 
-fn run_site(setup: Setup, time: Duration, stored: Stored = :blank) -> Outcome {
+fn run_site(plan: SitePlan, time: Duration, stored: Stored = :blank) -> Outcome {
   with Memory = (FakeMemory { stored }) {
-    var simulation = Simulation.new(setup), entries = List<Entry>()
+    var simulation = Simulation.new(plan), entries = List<Entry>()
     simulation.run_until(time.seconds(), (site, event) => {
       entries.push(Entry { time: Duration.from_seconds(site.now), depth: site.well.depth, event })
     })
@@ -44,9 +44,9 @@ fn Outcome.stops(self) -> List<(Duration, Reason)> {
 }
 
 // A well that keeps up with the pump, and a tank that takes days to fill.
-const ample = Setup { half_life: 5m, tank_litres: 1_000_000.0 }
+const ample = SitePlan { half_life: 5m, tank_litres: 1_000_000.0 }
 
-fn with_fault(fault: Fault) -> Setup { Setup { ..ample, faults: [fault] } }
+fn with_fault(fault: Fault) -> SitePlan { SitePlan { ..ample, faults: [fault] } }
 
 test "a weak supply stops the motor as soon as it drops below its minimum speed" {
   outcome = run_site(with_fault(Fault { kind: :weak_supply, start: 10m }), 1h)
@@ -67,7 +67,7 @@ test "the pump waits out the backspin after a power cut" {
 
 test "a reset every three minutes neither beats the start limit nor stops the water for good" {
   resets: List<Offset> = List.filled_by(60, i => 3m * (i + 1))
-  starts = run_site(Setup { ..ample, resets }, 3h).starts()
+  starts = run_site(SitePlan { ..ample, resets }, 3h).starts()
 
   // Two of every three minutes are saved, so an hour's wait takes about an hour and a half.
   expect starts.size == 12 and starts[6] < 95m
@@ -75,8 +75,8 @@ test "a reset every three minutes neither beats the start limit nor stops the wa
 }
 
 test "a closed valve is told from air, and is tried less and less often until it's opened" {
-  setup = with_fault(Fault { kind: :closed_valve, start: 10m, length: 1h })
-  outcome = run_site(Setup { ..setup, load: each(0.85, 1.0, 1.15) }, 3h)
+  plan = with_fault(Fault { kind: :closed_valve, start: 10m, length: 1h })
+  outcome = run_site(SitePlan { ..plan, load: each(0.85, 1.0, 1.15) }, 3h)
   expect outcome.stops()[0] == (10m + 5s, :closed_valve)
   expect outcome.stops().map(stop => stop.1) == [:closed_valve, :closed_valve, :closed_valve]
   expect outcome.starts().map(start => start.seconds() / 60) == [2, 20, 40, 80]
@@ -88,13 +88,13 @@ test "a run that finds water starts the rests over, even if a reset ends it" {
     Fault { kind: :closed_valve, start: 85m },
   ]
 
-  outcome = run_site(Setup { ..ample, faults, resets: [85m] }, 2h)
+  outcome = run_site(SitePlan { ..ample, faults, resets: [85m] }, 2h)
   expect outcome.starts().map(start => start.seconds() / 60) == [2, 20, 40, 80, 87, 97, 117]
 }
 
 test "a well that has gone dry is told from a closed valve, and a reset doesn't cut its rest" {
-  setup = Setup { ..ample, water_table: 65.0, load: each(0.85, 1.0, 1.15), resets: [30m] }
-  outcome = run_site(setup, 4h)
+  plan = SitePlan { ..ample, water_table: 65.0, load: each(0.85, 1.0, 1.15), resets: [30m] }
+  outcome = run_site(plan, 4h)
   expect outcome.stops().map(stop => stop.1) == [:air, :air, :air]
   expect outcome.starts()[1] > 1h
   expect outcome.site.seconds_dry == 6
@@ -111,7 +111,7 @@ fn Outcome.surveys(self) -> Int { @entries.count(entry => entry.event is :survey
 test "the first run learns the motor's power and the water's depth" (seed: Int) {
   water_table = each(35.0, 45.0, 55.0)
   load = each(0.85, 1.15)
-  outcome = run_site(Setup { ..ample, water_table, load, seed }, 5m)
+  outcome = run_site(SitePlan { ..ample, water_table, load, seed }, 5m)
   curve = outcome.record.knowledge.curve else panic("nothing was learned")
   expect (F64(curve.shutoff) / 800.0 - load).abs() < 0.01
   expect is_near(curve.depth, outcome.site.well.depth)
@@ -124,14 +124,14 @@ test "a survey that a closed valve spoils is thrown away, and done again" {
 }
 
 test "a valve that's shut for a moment in a survey doesn't cost the village water" {
-  usual = Setup { water_table: 50.0 }
-  setup = Setup { ..usual, faults: [Fault { kind: :closed_valve, start: 205s, length: 2s }] }
-  expect run_site(setup, 24h).site.litres_delivered
+  usual = SitePlan { water_table: 50.0 }
+  plan = SitePlan { ..usual, faults: [Fault { kind: :closed_valve, start: 205s, length: 2s }] }
+  expect run_site(plan, 24h).site.litres_delivered
     > 0.9 * run_site(usual, 24h).site.litres_delivered
 }
 
 test "the survey is repeated every 50 runs" {
-  outcome = run_site(Setup { ..ample, tank_litres: 1000.0 }, 36h)
+  outcome = run_site(SitePlan { ..ample, tank_litres: 1000.0 }, 36h)
   expect 50 < outcome.starts().size <= 100
   expect outcome.surveys() == 2
 }
@@ -144,17 +144,17 @@ test "the run after air or a closed valve is a survey, and the run after other f
     (Kind.silent_drive, Reason.no_answer, 1),
   )
 
-  setup = with_fault(Fault { kind, start: 10m, length: 4m })
-  outcome = run_site(Setup { ..setup, half_life: 1m }, 90m)
+  plan = with_fault(Fault { kind, start: 10m, length: 4m })
+  outcome = run_site(SitePlan { ..plan, half_life: 1m }, 90m)
   expect outcome.stops().map(stop => stop.1) == [reason]
   expect outcome.starts().size == 2 and outcome.surveys() == surveys
 }
 
 // The pump outruns this well, and the tank is too large to fill.
-const thirsty = Setup { tank_litres: 1_000_000.0 }
+const thirsty = SitePlan { tank_litres: 1_000_000.0 }
 
 test "the well is rested before it runs dry, at the depth that the controller reports" (seed: Int) {
-  outcome = run_site(Setup { ..thirsty, load: each(0.85, 1.15), seed }, 3h)
+  outcome = run_site(SitePlan { ..thirsty, load: each(0.85, 1.15), seed }, 3h)
   expect outcome.stops().size >= 2
   for entry in outcome.entries {
     :stopped(run) = entry.event else continue
@@ -169,35 +169,35 @@ test "a well that keeps up is never rested" { expect run_site(ample, 6h).stops()
 
 test "a record from a motor with a different load is soon corrected" {
   (before, after) = each((0.85, 1.15), (1.15, 0.85), (1.0, 0.93))
-  learned = run_site(Setup { ..thirsty, load: before }, 5m).record
-  outcome = run_site(Setup { ..thirsty, load: after }, 6h, stored: :found(learned))
+  learned = run_site(SitePlan { ..thirsty, load: before }, 5m).record
+  outcome = run_site(SitePlan { ..thirsty, load: after }, 6h, stored: :found(learned))
   expect outcome.surveys() == 1 and outcome.site.seconds_dry == 0
   expect outcome.stops().last()?.1 == :low_water
   expect outcome.site.litres_delivered > 5000.0
 }
 
 test "a lighter motor on an old record isn't taken for low water or a closed valve" {
-  learned = run_site(Setup { ..ample, load: each(0.95, 1.15) }, 5m).record
-  setup = Setup { ..ample, water_table: 48.0, load: 0.85 }
-  expect run_site(setup, 10m, stored: :found(learned)).stops() == []
+  learned = run_site(SitePlan { ..ample, load: each(0.95, 1.15) }, 5m).record
+  plan = SitePlan { ..ample, water_table: 48.0, load: 0.85 }
+  expect run_site(plan, 10m, stored: :found(learned)).stops() == []
 }
 
 test "a closed valve under a heavier motor on an old record isn't taken for low water" {
-  learned = run_site(Setup { ..ample, load: 0.85 }, 5m).record
-  setup = Setup { ..with_fault(Fault { kind: :closed_valve, start: 0s }), load: 1.15 }
-  expect run_site(setup, 10m, stored: :found(learned)).stops() == [(2m + 7s, :closed_valve)]
+  learned = run_site(SitePlan { ..ample, load: 0.85 }, 5m).record
+  plan = SitePlan { ..with_fault(Fault { kind: :closed_valve, start: 0s }), load: 1.15 }
+  expect run_site(plan, 10m, stored: :found(learned)).stops() == [(2m + 7s, :closed_valve)]
 }
 
 test "a motor that has become even a little heavier doesn't run the well dry" (seed: Int) {
-  learned = run_site(Setup { ..thirsty, seed }, 5m).record
-  setup = Setup { ..thirsty, load: each(1.01, 1.02, 1.03, 1.05), seed }
-  expect run_site(setup, 2h, stored: :found(learned)).site.well.deepest < 59.0
+  learned = run_site(SitePlan { ..thirsty, seed }, 5m).record
+  plan = SitePlan { ..thirsty, load: each(1.01, 1.02, 1.03, 1.05), seed }
+  expect run_site(plan, 2h, stored: :found(learned)).site.well.deepest < 59.0
 }
 
 test "a well that has become far slower than its fit isn't drawn down a little at a time" {
   settings = each(Settings {}, Settings { pump_metres: 45, margin_metres: 3 }, deepest)
   pump = F64(settings.pump_metres)
-  quick = Setup {
+  quick = SitePlan {
     settings,
     water_table: pump - 6.0,
     half_life: 5m,
@@ -206,12 +206,12 @@ test "a well that has become far slower than its fit isn't drawn down a little a
   }
 
   learned = run_site(quick, 24h).record
-  slow = Setup { settings, water_table: pump - each(7.0, 5.0), half_life: 12h }
+  slow = SitePlan { settings, water_table: pump - each(7.0, 5.0), half_life: 12h }
   expect run_site(slow, 48h, stored: :found(learned)).site.seconds_dry == 0
 }
 
 test "a reset just after a survey doesn't lose it" {
-  expect run_site(Setup { ..ample, resets: [4m + 1s] }, 15m).surveys() == 1
+  expect run_site(SitePlan { ..ample, resets: [4m + 1s] }, 15m).surveys() == 1
 }
 
 fn Outcome.has_fitted(self, half_life: Duration, water_table: F64) -> Bool {
@@ -222,18 +222,18 @@ fn Outcome.has_fitted(self, half_life: Duration, water_table: F64) -> Bool {
 
 test "two days are enough to fit how quickly the well refills" {
   half_life = each(30m, 90m, 4h)
-  outcome = run_site(Setup { half_life }, 48h)
+  outcome = run_site(SitePlan { half_life }, 48h)
   expect outcome.has_fitted(half_life, 40.0)
   expect outcome.site.seconds_dry == 0
 }
 
 test "a slow well that's often found low still has its refill fitted" {
-  fit = run_site(Setup { water_table: 52.0, half_life: 12h }, 120h).record.knowledge.refill.fit
+  fit = run_site(SitePlan { water_table: 52.0, half_life: 12h }, 120h).record.knowledge.refill.fit
   expect fit is some(found) and found.half_life > 4 * 3600
 }
 
 test "a dry season is seen as a lower water table, and not as a slower well" {
-  outcome = run_site(Setup { ..thirsty, faults: [Fault { kind: :dry_season, start: 12h }] }, 72h)
+  outcome = run_site(SitePlan { ..thirsty, faults: [Fault { kind: :dry_season, start: 12h }] }, 72h)
   expect outcome.has_fitted(45m, 48.0)
   expect outcome.site.seconds_dry == 0
 }
@@ -244,16 +244,16 @@ fn Outcome.times_of(self, event: Event) -> List<Duration> {
 
 test "a leaking check valve is reported once, doesn't stop the pump, and is cleared when mended" {
   leak = Fault { kind: :leak, start: 30m, length: 4h }
-  outcome = run_site(Setup { ..thirsty, load: each(0.85, 1.15), faults: [leak] }, 8h)
+  outcome = run_site(SitePlan { ..thirsty, load: each(0.85, 1.15), faults: [leak] }, 8h)
   expect outcome.times_of(:check_valve_leaks) == [outcome.starts()[1] + 56s]
   expect outcome.times_of(:check_valve_holds) is [mended] and mended > 270m
   expect outcome.stops().all(stop => stop.1 == :low_water)
 }
 
 test "a reset just after a leak's warning doesn't lose it" {
-  setup = Setup { tank_litres: 500.0, faults: [Fault { kind: :leak, start: 0s }] }
-  warned = run_site(setup, 6h).times_of(:check_valve_leaks)[0]
-  outcome = run_site(Setup { ..setup, resets: [warned + 1s] }, warned + 2s)
+  plan = SitePlan { tank_litres: 500.0, faults: [Fault { kind: :leak, start: 0s }] }
+  warned = run_site(plan, 6h).times_of(:check_valve_leaks)[0]
+  outcome = run_site(SitePlan { ..plan, resets: [warned + 1s] }, warned + 2s)
   expect outcome.record.knowledge.is_check_valve_leaking
 }
 
@@ -263,21 +263,21 @@ test "a short stop doesn't clear a leak" {
     Fault { kind: :power_cut, start: 1s, length: 5m },
   ]
 
-  outcome = run_site(Setup { ..ample, faults, resets: [20m] }, 30m)
+  outcome = run_site(SitePlan { ..ample, faults, resets: [20m] }, 30m)
   expect outcome.starts().size == 2 and outcome.record.knowledge.is_check_valve_leaking
 }
 
 test "a sound check valve is never reported" (seed: Int) {
-  expect run_site(Setup { tank_litres: 500.0, seed }, 7h).times_of(:check_valve_leaks) == []
+  expect run_site(SitePlan { tank_litres: 500.0, seed }, 7h).times_of(:check_valve_leaks) == []
 }
 
 test "water that falls quickly as a run begins isn't taken for a leak" {
-  setup = Setup { ..with_fault(Fault { kind: :drought, start: 2m, length: 5m }), half_life: 1m }
-  expect run_site(setup, 10m).times_of(:check_valve_leaks) == []
+  plan = SitePlan { ..with_fault(Fault { kind: :drought, start: 2m, length: 5m }), half_life: 1m }
+  expect run_site(plan, 10m).times_of(:check_valve_leaks) == []
 }
 
 test "the water that's reported is within 4% of what reached the tank" (seed: Int) {
-  outcome = run_site(Setup { ..thirsty, load: each(0.85, 1.15), seed }, 3h)
+  outcome = run_site(SitePlan { ..thirsty, load: each(0.85, 1.15), seed }, 3h)
   reported = F64(outcome.record.knowledge.millilitres) / 1000.0
   expect (reported / outcome.site.litres_delivered - 1.0).abs() < 0.04
 }
@@ -297,8 +297,8 @@ data Village {
   seed: Int,
 }
 
-fn Village.setup(self, water_table: Int) -> Setup {
-  Setup {
+fn Village.plan(self, water_table: Int) -> SitePlan {
+  SitePlan {
     water_table: F64(water_table),
     half_life: 1m * @half_life,
     tank_litres: 500.0 + F64(@spare_litres),
@@ -310,9 +310,9 @@ fn Village.setup(self, water_table: Int) -> Setup {
 
 // Tries both the usual settings and these. The water table moves with the pump, so that it's as far
 // above it as it would be above one at 60 m, but it's never higher than the command allows.
-fn Village.installed(self, water_table: Int, drawn: Settings) -> Setup {
+fn Village.installed(self, water_table: Int, drawn: Settings) -> SitePlan {
   settings = each(Settings {}, drawn)
-  Setup { ..@setup(max(water_table + settings.pump_metres - 60, 35)), settings }
+  SitePlan { ..@plan(max(water_table + settings.pump_metres - 60, 35)), settings }
 }
 
 test "whatever goes wrong, the motor's rules hold and no fault is mistaken for another" (
@@ -322,14 +322,14 @@ test "whatever goes wrong, the motor's rules hold and no fault is mistaken for a
   troubles: List<Trouble>,
   resets: List<Minute>,
 ) {
-  var setup = village.installed(water_table, settings)
-  for minute in resets { setup.resets.push(1m * minute) }
+  var plan = village.installed(water_table, settings)
+  for minute in resets { plan.resets.push(1m * minute) }
   for trouble in troubles {
     start = 1m * trouble.start + 1s * Int(trouble.second)
-    setup.faults.push(Fault { kind: trouble.kind, start, length: 1s * Int(trouble.length) })
+    plan.faults.push(Fault { kind: trouble.kind, start, length: 1s * Int(trouble.length) })
   }
 
-  outcome = run_site(setup, 4h)
+  outcome = run_site(plan, 4h)
   kinds = troubles.map(trouble => trouble.kind)
   reasons = outcome.stops().map(stop => stop.1)
   expect outcome.site.seconds_dry > 0 or not reasons.has(:air)
@@ -355,17 +355,17 @@ test "whichever motor the record came from, each stop gives the true reason" (
   is_valve_closed: Bool,
   settings: Settings,
 ) {
-  learned = run_site(earlier.0.setup(earlier.1), 5m).record
-  var setup = village.installed(water_table, settings)
-  if is_valve_closed { setup.faults.push(Fault { kind: :closed_valve, start: 0s }) }
+  learned = run_site(earlier.0.plan(earlier.1), 5m).record
+  var plan = village.installed(water_table, settings)
+  if is_valve_closed { plan.faults.push(Fault { kind: :closed_valve, start: 0s }) }
 
-  for entry in run_site(setup, 2h, stored: :found(learned)).entries {
+  for entry in run_site(plan, 2h, stored: :found(learned)).entries {
     :stopped(run) = entry.event else continue
     expect (run.reason is :closed_valve) == is_valve_closed
     expect run.reason is :closed_valve | :tank_full | :low_water
 
     // A motor that's within 1% passes as the same, which adds to the usual error in a depth.
-    if run.reason is :low_water { expect entry.depth > F64(setup.settings.rest_metres()) - 4.5 }
+    if run.reason is :low_water { expect entry.depth > F64(plan.settings.rest_metres()) - 4.5 }
   }
 }
 
@@ -377,10 +377,10 @@ test "whenever a valve closes in a survey, a curve that's kept has the true dept
   length: BriefSeconds,
   pump_metres: PumpMetres,
 ) {
-  var setup = village.installed(water_table, Settings { pump_metres })
+  var plan = village.installed(water_table, Settings { pump_metres })
   for second in 0..120 {
-    setup.faults = [Fault { kind: :closed_valve, start: 2m + 1s * second, length: 1s * length }]
-    for entry in run_site(setup, 5m).entries {
+    plan.faults = [Fault { kind: :closed_valve, start: 2m + 1s * second, length: 1s * length }]
+    for entry in run_site(plan, 5m).entries {
       if entry.event is :surveyed(curve) { expect is_near(curve.depth, entry.depth) }
     }
   }
@@ -396,16 +396,16 @@ test "however a run's first minute goes, a leak is only reported if there is one
   length: u8,
   pump_metres: PumpMetres,
 ) {
-  var setup = Setup {
+  var plan = SitePlan {
     ..village.installed(water_table, Settings { pump_metres }),
     half_life: 1m * half_life,
   }
 
-  stored: Stored = if has_record { :found(run_site(setup, 5m).record) } else { :blank }
+  stored: Stored = if has_record { :found(run_site(plan, 5m).record) } else { :blank }
   for kind in Kind.all.filter(kind => kind is not :leak) {
     for second in 90..180 by 5 {
-      setup.faults = [Fault { kind, start: 1s * second, length: 1s * Int(length) }]
-      expect run_site(setup, 6m, stored).times_of(:check_valve_leaks) == []
+      plan.faults = [Fault { kind, start: 1s * second, length: 1s * Int(length) }]
+      expect run_site(plan, 6m, stored).times_of(:check_valve_leaks) == []
     }
   }
 }
@@ -417,14 +417,14 @@ test "a pipe that has drained is reported, whatever the well, the motor and the 
   pump_metres: PumpMetres,
 ) {
   stored: Stored =
-    earlier.map(other => Stored.found(run_site(other.setup(40), 5m).record)) else :blank
+    earlier.map(other => Stored.found(run_site(other.plan(40), 5m).record)) else :blank
 
-  var setup = village.installed(water_table, Settings { pump_metres })
-  setup.faults = [
+  var plan = village.installed(water_table, Settings { pump_metres })
+  plan.faults = [
     Fault { kind: :leak, start: 0s },
     Fault { kind: :power_cut, start: 0s, length: 8m },
   ]
-  expect run_site(setup, 15m, stored).times_of(:check_valve_leaks).size == 1
+  expect run_site(plan, 15m, stored).times_of(:check_valve_leaks).size == 1
 }
 
 type Second = Int where 0 <= it < 6 * 3600
@@ -433,7 +433,7 @@ data Mishap { kind: Kind, start: Second, length: Second }
 type Mishaps = List<Mishap> where it.size <= 12
 type Resets = List<Second> where it.size <= 24
 
-fn Setup.add_mishaps(edit self, mishaps: [Mishap], resets: [Second]) {
+fn SitePlan.add_mishaps(edit self, mishaps: [Mishap], resets: [Second]) {
   for second in resets { @resets.push(1s * second) }
   for mishap in mishaps {
     @faults.push(Fault { kind: mishap.kind, start: 1s * mishap.start, length: 1s * mishap.length })
@@ -445,9 +445,9 @@ test "whatever ended the run before it, a rest that brings back the water teache
   water_table: HealthyMetres,
   mishaps: Mishaps,
 ) {
-  var setup = village.setup(water_table), is_fit_owed = false
-  setup.add_mishaps(mishaps, [])
-  for entry in run_site(setup, 12h).entries {
+  var plan = village.plan(water_table), is_fit_owed = false
+  plan.add_mishaps(mishaps, [])
+  for entry in run_site(plan, 12h).entries {
     match entry.event {
       :stopped(run) => {
         // No run lasts for five minutes unless it has found water.
@@ -466,19 +466,19 @@ test "however a run that found water ends, the rests that follow it start over" 
   minutes: QuickMinutes,
 ) {
   // Three failed tries are followed by a run that begins after 72 minutes.
-  var setup = Setup { ..village.setup(water_table), half_life: 1m, tank_litres: 1.0e9 }
+  var plan = SitePlan { ..village.plan(water_table), half_life: 1m, tank_litres: 1.0e9 }
   end = 75m + 1m * minutes
-  setup.faults = [
+  plan.faults = [
     Fault { kind: :closed_valve, start: 0s, length: 1h },
     Fault { kind: :closed_valve, start: end },
   ]
 
   match each(Kind.all.map(kind => some(kind)) + [none]) {
-    some(kind) => setup.faults.push(Fault { kind, start: end, length: 10s })
-    none => setup.resets.push(end)
+    some(kind) => plan.faults.push(Fault { kind, start: end, length: 10s })
+    none => plan.resets.push(end)
   }
 
-  rests = run_site(setup, end + 5m).entries.filter_map(entry => {
+  rests = run_site(plan, end + 5m).entries.filter_map(entry => {
     :resting(seconds) = entry.event else return none
     seconds / 60
   })
@@ -513,26 +513,26 @@ test "through resets and faults, on any old record, a healthy well is rested bef
   set_time_limit(300s)
   (earlier_village, earlier_table, hours, earlier_settings) = earlier
   learned = run_site(
-    Setup { ..earlier_village.setup(earlier_table), settings: earlier_settings },
+    SitePlan { ..earlier_village.plan(earlier_table), settings: earlier_settings },
     1h * hours + 5m,
   ).record
 
   // A healthy well's water table stays 8 m above the pump, even in a dry season.
-  var setup = village.installed(water_table, settings)
-  is_high = setup.water_table <= F64(setup.settings.pump_metres - 16)
+  var plan = village.installed(water_table, settings)
+  is_high = plan.water_table <= F64(plan.settings.pump_metres - 16)
   mild = mishaps.filter(
     mishap => mishap.kind is not :drought and (mishap.kind is not :dry_season or is_high)
   )
-  setup.add_mishaps(mild, resets)
+  plan.add_mishaps(mild, resets)
 
   // Three runs in a row that are cut short can use up the room below the rest mark.
-  outcome = run_site(setup, 24h, stored: :found(learned))
+  outcome = run_site(plan, 24h, stored: :found(learned))
   expect outcome.site.seconds_dry == 0 or outcome.most_runs_cut_short() >= 3
 }
 
 test "when every run is cut short, the well does run dry, and the stop for air saves the pump" {
   resets: List<Offset> = List.filled_by(100, i => 200s * (i + 1))
-  outcome = run_site(Setup { ..thirsty, water_table: 55.0, half_life: 12h, resets }, 3h)
+  outcome = run_site(SitePlan { ..thirsty, water_table: 55.0, half_life: 12h, resets }, 3h)
   expect outcome.most_runs_cut_short() >= 3 and outcome.site.seconds_dry == 1
   expect outcome.stops().map(stop => stop.1) == [:air]
 }
@@ -547,35 +547,35 @@ test "whatever went wrong, the village gets water again once it's over" (
   set_time_limit(300s)
 
   // A well only has water to spare if it stands 4 m above where it's rested, as 52 m is above 56.
-  var setup = Setup { ..village.installed(water_table, settings), tank_litres: 1.0e9 }
-  setup.water_table = min(setup.water_table, F64(setup.settings.rest_metres() - 4))
-  if setup.water_table < 35.0 { return }
+  var plan = SitePlan { ..village.installed(water_table, settings), tank_litres: 1.0e9 }
+  plan.water_table = min(plan.water_table, F64(plan.settings.rest_metres() - 4))
+  if plan.water_table < 35.0 { return }
 
   // The mishaps are over in 12 hours, and the well recovers from a drought in the next 12.
-  setup.half_life = min(setup.half_life, 2h)
-  setup.add_mishaps(mishaps, resets)
-  before = run_site(setup, 24h).site.litres_delivered
-  outcome = run_site(setup, 32h)
+  plan.half_life = min(plan.half_life, 2h)
+  plan.add_mishaps(mishaps, resets)
+  before = run_site(plan, 24h).site.litres_delivered
+  outcome = run_site(plan, 32h)
   expect outcome.site.litres_delivered > before + 200.0
   expect outcome.stops().all(stop => stop.0 < 24h or stop.1 is :low_water)
 }
 
 test "an ordinary village gets all the water that it wants for three days" {
-  expect run_site(Setup {}, 72h).site.tank.litres_short == 0.0
+  expect run_site(SitePlan {}, 72h).site.tank.litres_short == 0.0
 }
 
 const deepest = Settings { pump_metres: 70, margin_metres: 3 }
 
 test "a light motor on a long lift isn't taken for a closed valve, in a survey or after a reset" {
-  setup = Setup { ..ample, settings: deepest, water_table: 63.0, half_life: 1m, load: 0.85 }
-  outcome = run_site(Setup { ..setup, resets: [10m] }, 20m)
+  plan = SitePlan { ..ample, settings: deepest, water_table: 63.0, half_life: 1m, load: 0.85 }
+  outcome = run_site(SitePlan { ..plan, resets: [10m] }, 20m)
   expect outcome.stops() == [] and outcome.starts().size == 2 and outcome.surveys() == 1
 }
 
 // The record of a motor with this load, or else a blank one.
 fn learned_with(load: Percent?) -> Stored {
   percent = load else return :blank
-  :found(run_site(Setup { load: F64(percent) / 100.0 }, 5m).record)
+  :found(run_site(SitePlan { load: F64(percent) / 100.0 }, 5m).record)
 }
 
 test "at every depth and load, on any record, air, low water and a closed valve are told apart" (
@@ -592,9 +592,9 @@ test "at every depth and load, on any record, air, low water and a closed valve 
     (10.0, Reason.closed_valve),
   ] {
     water_table = F64(settings.pump_metres) - above_pump
-    var setup = Setup { ..ample, settings, water_table, half_life: 1m, load, seed }
-    if reason is :closed_valve { setup.faults.push(Fault { kind: :closed_valve, start: 0s }) }
-    expect run_site(setup, 8m, stored).stops().map(stop => stop.1) == [reason]
+    var plan = SitePlan { ..ample, settings, water_table, half_life: 1m, load, seed }
+    if reason is :closed_valve { plan.faults.push(Fault { kind: :closed_valve, start: 0s }) }
+    expect run_site(plan, 8m, stored).stops().map(stop => stop.1) == [reason]
   }
 }
 
@@ -602,17 +602,17 @@ test "at every depth and load, a valve that closes at 45 Hz in a survey stops th
   village: Village,
   pump_metres: PumpMetres,
 ) {
-  var setup = village.setup(pump_metres - each(2, 10))
-  setup.settings = Settings { pump_metres }
-  setup.faults = [Fault { kind: :closed_valve, start: 3m }]
-  expect run_site(setup, 4m).stops() == [(3m + 5s, :closed_valve)]
+  var plan = village.plan(pump_metres - each(2, 10))
+  plan.settings = Settings { pump_metres }
+  plan.faults = [Fault { kind: :closed_valve, start: 3m }]
+  expect run_site(plan, 4m).stops() == [(3m + 5s, :closed_valve)]
 }
 
 test "a slow well that's 3 m above the pump doesn't run dry, however high the pump hangs" {
   pump_metres = each(45, 52, 60, 70)
   settings = Settings { pump_metres }
-  setup = Setup { settings, water_table: F64(pump_metres - 3), half_life: 12h }
-  expect run_site(setup, 48h).site.seconds_dry == 0
+  plan = SitePlan { settings, water_table: F64(pump_metres - 3), half_life: 12h }
+  expect run_site(plan, 48h).site.seconds_dry == 0
 }
 
 test "at the smallest margin, a motor that's 1% heavier still leaves room below the water" (
@@ -620,9 +620,9 @@ test "at the smallest margin, a motor that's 1% heavier still leaves room below 
 ) {
   pump_metres = each(45, 60, 70)
   settings = Settings { pump_metres, margin_metres: 3 }
-  setup = Setup { ..thirsty, settings, water_table: F64(pump_metres - 10), half_life: 12h, seed }
-  learned = run_site(setup, 5m).record
-  outcome = run_site(Setup { ..setup, load: 1.01, seed: ~seed }, 1h, stored: :found(learned))
+  plan = SitePlan { ..thirsty, settings, water_table: F64(pump_metres - 10), half_life: 12h, seed }
+  learned = run_site(plan, 5m).record
+  outcome = run_site(SitePlan { ..plan, load: 1.01, seed: ~seed }, 1h, stored: :found(learned))
   expect outcome.site.well.deepest < F64(pump_metres - 1)
 }
 
@@ -630,7 +630,7 @@ test "at any depth, even with a drained pipe, a well is rested near the depth th
   seed: Int,
 ) {
   settings = Settings { pump_metres: each(45, 70), margin_metres: 3 }
-  setup = Setup {
+  plan = SitePlan {
     ..thirsty,
     settings,
     water_table: F64(settings.pump_metres - 7),
@@ -639,7 +639,7 @@ test "at any depth, even with a drained pipe, a well is rested near the depth th
     faults: [Fault { kind: :leak, start: 0s }],
   }
 
-  outcome = run_site(setup, 3h)
+  outcome = run_site(plan, 3h)
   expect outcome.stops().size >= 2
   for entry in outcome.entries {
     :stopped(run) = entry.event else continue
@@ -650,23 +650,23 @@ test "at any depth, even with a drained pipe, a well is rested near the depth th
 // This runs out of steps if each second looks through them all.
 test "a day with 50,000 faults of any kind, or resets, is quick to simulate" {
   times: List<Offset> = List.filled_by(50_000, i => 3s * i)
-  setup = match each(Kind.all.map(kind => some(kind)) + [none]) {
-    some(kind) => Setup { faults: times.map(start => Fault { kind, start, length: 1s }) }
-    none => Setup { resets: times }
+  plan = match each(Kind.all.map(kind => some(kind)) + [none]) {
+    some(kind) => SitePlan { faults: times.map(start => Fault { kind, start, length: 1s }) }
+    none => SitePlan { resets: times }
   }
 
-  expect run_site(setup, 24h).site.now == 86_400
+  expect run_site(plan, 24h).site.now == 86_400
 }
 
 // A rest after a run that found water, and the half-life that the controller then went by.
 data Rested { seconds: Int, half_life: Int }
 
 // Runs the site `runs` times on one record, as that many commands would.
-fn rests_in(setup: Setup, time: Duration, runs: Int = 1) -> List<Rested> {
+fn rests_in(plan: SitePlan, time: Duration, runs: Int = 1) -> List<Rested> {
   with Memory = (FakeMemory { stored: :blank }) {
     var rests = List<Rested>()
     for _ in 0..runs {
-      var simulation = Simulation.new(setup)
+      var simulation = Simulation.new(plan)
       while simulation.site.now < time.seconds() {
         var rest: Int? = none
         simulation.run_until(simulation.site.now + 60, (_, event) => {
@@ -703,12 +703,12 @@ fn gaps_in(rests: [Rested]) -> List<Int> {
 
 test "a reset every four hours doesn't triple every rest" {
   resets: List<Offset> = List.filled_by(179, i => 4h * (i + 1))
-  gaps = gaps_in(rests_in(Setup { half_life: 1h, resets }, 24h * 30))
+  gaps = gaps_in(rests_in(SitePlan { half_life: 1h, resets }, 24h * 30))
   expect gaps.size > 5 and gaps.all(gap => gap >= 19)
 }
 
 test "nor do sixty runs of two hours" {
-  gaps = gaps_in(rests_in(Setup { tank_litres: 50_000.0 }, 2h, runs: 60))
+  gaps = gaps_in(rests_in(SitePlan { tank_litres: 50_000.0 }, 2h, runs: 60))
   expect gaps.size > 1 and gaps.all(gap => gap >= 19)
 }
 
@@ -724,27 +724,27 @@ test "however often rests are interrupted, and by what, 19 short ones come befor
   period: PeriodMinutes,
 ) {
   set_time_limit(120s)
-  var setup = Setup { ..village.setup(water_table), half_life: 1m * half_life, tank_litres: 1.0e9 }
+  var plan = SitePlan { ..village.plan(water_table), half_life: 1m * half_life, tank_litres: 1.0e9 }
   times: List<Offset> = List.filled_by(72 * 60 / period, i => 1m * period * (i + 1))
   match interruption {
-    :fault(kind) => setup.faults = times.map(start => Fault { kind, start, length: 1m })
-    :reset => setup.resets = times
+    :fault(kind) => plan.faults = times.map(start => Fault { kind, start, length: 1m })
+    :reset => plan.resets = times
     :end_of_run => {}
   }
 
   runs = if interruption is :end_of_run { times.size } else { 1 }
-  expect gaps_in(rests_in(setup, 72h / runs, runs)).all(gap => gap >= 19)
+  expect gaps_in(rests_in(plan, 72h / runs, runs)).all(gap => gap >= 19)
 }
 
 test "a well that stands all night with a full tank needs no long rest" {
-  rests = rests_in(Setup {}, 96h)
+  rests = rests_in(SitePlan {}, 96h)
   expect rests.size > 20 and gaps_in(rests) == []
 }
 
 // The litres that reach the tank in the three days after the first week. The well mustn't run dry.
-fn litres_after_a_week(setup: Setup, stored: Stored = :blank) -> F64 {
+fn litres_after_a_week(plan: SitePlan, stored: Stored = :blank) -> F64 {
   with Memory = (FakeMemory { stored }) {
-    var simulation = Simulation.new(setup)
+    var simulation = Simulation.new(plan)
     simulation.run_until(7 * 86_400, (_, _) => {})
     before = simulation.site.litres_delivered
     simulation.run_until(10 * 86_400, (_, _) => {})
@@ -753,18 +753,18 @@ fn litres_after_a_week(setup: Setup, stored: Stored = :blank) -> F64 {
   }
 }
 
-const good_well = Setup { water_table: 47.0, half_life: 20m }
+const good_well = SitePlan { water_table: 47.0, half_life: 20m }
 
 test "six dry hours don't leave a good well on six-hour rests" {
-  steady = Setup { ..good_well, seed: each(1, 9) }
-  upset = Setup { ..steady, faults: [Fault { kind: :dry_season, start: 0s, length: 6h }] }
+  steady = SitePlan { ..good_well, seed: each(1, 9) }
+  upset = SitePlan { ..steady, faults: [Fault { kind: :dry_season, start: 0s, length: 6h }] }
   expect litres_after_a_week(upset) > 0.9 * litres_after_a_week(steady)
 }
 
 test "nor does a water table that rises between two runs" {
   set_time_limit(120s)
-  risen = Setup { water_table: 46.0, half_life: 2h, seed: each(6, 7, 9, 14) }
-  learned = run_site(Setup { ..risen, water_table: 52.0 }, 24h * 20).record
+  risen = SitePlan { water_table: 46.0, half_life: 2h, seed: each(6, 7, 9, 14) }
+  learned = run_site(SitePlan { ..risen, water_table: 52.0 }, 24h * 20).record
   expect litres_after_a_week(risen, :found(learned)) > 0.9 * litres_after_a_week(risen)
 }
 
@@ -785,8 +785,8 @@ test "a record that's stuck on six-hour rests recovers, even if there's a reset 
   expect stuck.knowledge.refill.half_life() > 6 * 3600
 
   resets: List<Offset> = List.filled_by(each(0, 60), i => 4h * (i + 1))
-  setup = Setup { ..good_well, resets }
-  expect litres_after_a_week(setup, :found(stuck)) > 0.9 * litres_after_a_week(setup)
+  plan = SitePlan { ..good_well, resets }
+  expect litres_after_a_week(plan, :found(stuck)) > 0.9 * litres_after_a_week(plan)
 }
 
 // Nearer the depth at which the well is rested, the error in a survey alone can cost a fifth.
@@ -800,12 +800,12 @@ test "whatever has been fitted, a well that's steady for a week gives its water 
   reset_every: ResetHours?,
 ) {
   set_time_limit(120s)
-  var setup = Setup { ..village.setup(water_table), tank_litres: 1.0e9 }
+  var plan = SitePlan { ..village.plan(water_table), tank_litres: 1.0e9 }
   if reset_every is some(hours) {
-    setup.resets = List.filled_by(240 / hours, i => 1h * hours * (i + 1))
+    plan.resets = List.filled_by(240 / hours, i => 1h * hours * (i + 1))
   }
 
-  var learned = run_site(setup, 5m).record
+  var learned = run_site(plan, 5m).record
   learned.knowledge.refill = refill
-  expect litres_after_a_week(setup, :found(learned)) > 0.8 * litres_after_a_week(setup)
+  expect litres_after_a_week(plan, :found(learned)) > 0.8 * litres_after_a_week(plan)
 }

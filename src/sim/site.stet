@@ -26,7 +26,8 @@ const drought_water_table = 75.0
 // The pump starts to gulp air when the water is this close to its intake.
 const vortex_metres = 0.2
 
-pub data Setup {
+// What the site is like, and what will go wrong there.
+pub data SitePlan {
   settings: Settings = Settings {},
   water_table: F64 = 40.0,
   half_life: Duration = 45m,
@@ -41,7 +42,7 @@ pub data Setup {
 }
 
 pub type Site {
-  pub readonly setup: Setup,
+  pub readonly plan: SitePlan,
   noise: random.Rng,
   referee: Referee,
   schedule: Schedule,
@@ -60,14 +61,14 @@ pub type Site {
   empty_metres: F64 = 0.0,
 }
 
-pub fn Site.new(setup: Setup) -> Site {
+pub fn Site.new(plan: SitePlan) -> Site {
   Site {
-    setup,
-    noise: random.new(setup.seed),
-    referee: Referee.new(setup.settings.starts_per_hour, setup.settings.backspin_seconds),
-    schedule: Schedule.new(setup.faults, setup.resets),
-    well: Well.new(setup.water_table, setup.half_life),
-    tank: Tank.new(setup.tank_litres),
+    plan,
+    noise: random.new(plan.seed),
+    referee: Referee.new(plan.settings.starts_per_hour, plan.settings.backspin_seconds),
+    schedule: Schedule.new(plan.faults, plan.resets),
+    well: Well.new(plan.water_table, plan.half_life),
+    tank: Tank.new(plan.tank_litres),
   }
 }
 
@@ -94,7 +95,7 @@ pub fn Site.pass_second(edit self) {
   target = if @has(:weak_supply) { min(asked, weak_supply_hertz) } else { asked }
   @hertz = target.clamp(@hertz - ramp_hertz_per_second, @hertz + ramp_hertz_per_second)
 
-  intake_depth = F64(@setup.settings.pump_metres)
+  intake_depth = F64(@plan.settings.pump_metres)
   is_dry = target > 0 and @well.depth > intake_depth - vortex_metres * @noise.float()
   var litres = 0.0
   if target == 0 { @watts = 0 } else if is_dry { @spin_in_air() } else { litres = @pump() }
@@ -111,14 +112,14 @@ pub fn Site.pass_second(edit self) {
   delivered = @fill_pipe(litres)
   @litres_delivered += delivered
   @well.pass_second(@water_table(), litres)
-  @tank.pass_second(@now, delivered, @setup.daily_demand)
+  @tank.pass_second(@now, delivered, @plan.daily_demand)
   @schedule.pass_second()
   @now += 1
 }
 
 fn Site.water_table(self) -> F64 {
   if @has(:drought) { return drought_water_table }
-  @setup.water_table + if @has(:dry_season) { dry_season_metres } else { 0.0 }
+  @plan.water_table + if @has(:dry_season) { dry_season_metres } else { 0.0 }
 }
 
 // The height of the water in the pipe above the water in the well.
@@ -151,6 +152,6 @@ fn Site.pump(edit self) -> F64 {
 }
 
 fn Site.measure(edit self, watts: F64, jitter: F64) {
-  measured = watts * @setup.load * (1.0 + jitter * (2.0 * @noise.float() - 1.0))
+  measured = watts * @plan.load * (1.0 + jitter * (2.0 * @noise.float() - 1.0))
   @watts = measured.round().to_int(0, 10_000) else panic("the motor is within the meter's range")
 }

@@ -8,7 +8,7 @@ fn Site.run_for(edit self, speed: Speed?, seconds: Int) {
   }
 }
 
-const no_demand = Setup { daily_demand: 0.0, tank_litres: 10_000.0 }
+const no_demand = SitePlan { daily_demand: 0.0, tank_litres: 10_000.0 }
 
 test "at full speed the pump lifts about 60 litres a minute, for about 1,430 W" {
   var site = Site.new(no_demand)
@@ -18,7 +18,7 @@ test "at full speed the pump lifts about 60 litres a minute, for about 1,430 W" 
 }
 
 test "at its minimum speed the pump can't lift water to the tank" {
-  var site = Site.new(Setup { water_table: 35.0 })
+  var site = Site.new(SitePlan { water_table: 35.0 })
   site.run_for(:hz30, 60)
   expect site.litres_delivered == 0.0
   expect 171 <= site.watts <= 175
@@ -35,14 +35,14 @@ test "the load sags as the water falls, and collapses when the pump draws air" {
 test "the pump draws air at the depth that it was set to hang at" {
   pump_metres = each(45, 70)
   settings = Settings { pump_metres }
-  var site = Site.new(Setup { ..no_demand, settings, half_life: 12h })
+  var site = Site.new(SitePlan { ..no_demand, settings, half_life: 12h })
   while site.seconds_dry == 0 { site.run_for(:hz50, 1) }
   expect (site.well.depth - F64(pump_metres)).abs() < 0.3
 }
 
 // This joins the simulated pump to the claim on `Controller.tick`.
 test "in air, even the heaviest motor reads under 60% of the data sheet's no-flow power" {
-  var site = Site.new(Setup { load: 1.15 })
+  var site = Site.new(SitePlan { load: 1.15 })
   for hertz in 30..=50 {
     site.hertz = hertz
     for _ in 0..1000 {
@@ -68,7 +68,7 @@ test "the drive stops the motor when the commands stop" {
 }
 
 test "the float rises at the brim, and stays up until a quarter has been drawn" {
-  var site = Site.new(Setup { tank_litres: 1000.0 })
+  var site = Site.new(SitePlan { tank_litres: 1000.0 })
   while not site.tank.is_float_up { site.run_for(:hz50, 1) }
   expect 1000.0 <= site.tank.litres < 1001.0
   while site.tank.is_float_up { site.run_for(none, 1) }
@@ -76,13 +76,13 @@ test "the float rises at the brim, and stays up until a quarter has been drawn" 
 }
 
 test "what the tank can't supply in a day is counted as short" {
-  var site = Site.new(Setup {})
+  var site = Site.new(SitePlan {})
   site.run_for(none, 86_400)
   expect (site.tank.litres_short - 17_500.0).abs() < 0.001
 }
 
 test "a leak drains the pipe, which the pump then refills at a higher load" {
-  var site = Site.new(Setup { faults: [Fault { kind: :leak, start: 0s }] })
+  var site = Site.new(SitePlan { faults: [Fault { kind: :leak, start: 0s }] })
   site.run_for(none, 600)
   site.run_for(:hz50, 4)
   expect site.watts > 1580 and site.litres_delivered == 0.0
@@ -91,9 +91,9 @@ test "a leak drains the pipe, which the pump then refills at a higher load" {
 }
 
 // Whether the site panics in two minutes at full speed.
-fn is_refused(setup: Setup) -> Bool {
+fn is_refused(plan: SitePlan) -> Bool {
   tasks.isolated(() => {
-    var site = Site.new(setup)
+    var site = Site.new(plan)
     site.run_for(:hz50, 120)
     false
   }) catch _ {
@@ -105,9 +105,9 @@ fn is_refused(setup: Setup) -> Bool {
 test "the site tells its referee of dry running, a full tank and a slow motor" {
   sim.allow_panics(3)
   expect not is_refused(no_demand)
-  expect is_refused(Setup { ..no_demand, water_table: 65.0 })
-  expect is_refused(Setup { ..no_demand, tank_litres: 100.0 })
-  expect is_refused(Setup { ..no_demand, faults: [Fault { kind: :weak_supply, start: 0s }] })
+  expect is_refused(SitePlan { ..no_demand, water_table: 65.0 })
+  expect is_refused(SitePlan { ..no_demand, tank_litres: 100.0 })
+  expect is_refused(SitePlan { ..no_demand, faults: [Fault { kind: :weak_supply, start: 0s }] })
 }
 
 test "the site holds the pump to the limits that were set" {
@@ -119,7 +119,7 @@ test "the site holds the pump to the limits that were set" {
   )
 
   has_finished = tasks.isolated(() => {
-    var site = Site.new(Setup { ..no_demand, settings })
+    var site = Site.new(SitePlan { ..no_demand, settings })
     for _ in 0..3 {
       site.run_for(:hz50, 10)
       site.run_for(none, 150)
@@ -150,21 +150,20 @@ test "a fault or a reset is there in just the seconds given, in any order and wi
   times: List<(Kind, HalfSeconds, HalfSeconds?)>,
   resets: List<HalfSeconds>,
 ) {
-  var setup = Setup {}
+  var plan = SitePlan {}
   for (kind, start, length) in times {
-    setup.faults.push(Fault {
+    plan.faults.push(Fault {
       kind,
       start: 500ms * start,
       length: length.map(n => Offset(500ms * n)),
     })
   }
 
-  for reset in resets { setup.resets.push(500ms * reset) }
-  var site = Site.new(setup)
+  for reset in resets { plan.resets.push(500ms * reset) }
+  var site = Site.new(plan)
   for now in 0..45 {
     for kind in Kind.all {
-      expect site.has(kind)
-        == setup.faults.any(fault => fault.kind == kind and fault.is_active(now))
+      expect site.has(kind) == plan.faults.any(fault => fault.kind == kind and fault.is_active(now))
     }
 
     expect site.is_reset_due() == resets.any(reset => reset / 2 == now)
