@@ -19,29 +19,62 @@ FakeMemory is Memory {
 
 // An event, with the time and the true depth of the water.
 data Entry { time: Duration, depth: F64, event: Event }
-data Outcome { entries: List<Entry>, site: Site, record: Record }
 
-fn run_site(plan: SitePlan, time: Duration, stored: Stored = :blank) -> Outcome {
-  with Memory = (FakeMemory { stored }) {
-    var simulation = Simulation.new(plan), entries = List<Entry>()
-    simulation.run_until(time.seconds(), (site, event) => {
-      entries.push(Entry { time: Duration.from_seconds(site.now), depth: site.well.depth, event })
+// A simulation, with the controller's memory and all that has happened so far.
+type Trial { simulation: Simulation, memory: FakeMemory, entries: List<Entry> = [] }
+
+fn Trial.new(plan: SitePlan, stored: Stored) -> Trial {
+  var memory = FakeMemory { stored }
+  simulation = with Memory = edit memory { Simulation.new(plan) }
+  Trial { simulation, memory }
+}
+
+fn Trial.run_for(edit self, time: Duration) {
+  end = @simulation.site.now + time.seconds()
+  with Memory = edit @memory {
+    @simulation.run_until(end, (site, event) => {
+      @entries.push(Entry { time: Duration.from_seconds(site.now), depth: site.well.depth, event })
     })
-
-    Outcome { entries, site: simulation.site, record: simulation.controller.record() }
   }
 }
 
-fn Outcome.starts(self) -> List<Duration> {
+// Ends the trial as the command would, and returns what the next one would find.
+fn Trial.switch_off(edit self) -> Stored {
+  with Memory = edit @memory {
+    @simulation.switch_off((_, _) => {})
+  }
+
+  @memory.stored
+}
+
+fn run_site(plan: SitePlan, time: Duration, stored: Stored = :blank) -> Trial {
+  var trial = Trial.new(plan, stored)
+  trial.run_for(time)
+  trial
+}
+
+fn Trial.site(self) -> read Site { @simulation.site }
+
+// What the controller knows now, whether or not it has been saved.
+fn Trial.record(self) -> Record { @simulation.controller.record() }
+
+// The length in seconds of each rest.
+fn Trial.rests(self) -> List<Int> {
+  @entries.filter_map(entry => if entry.event is :resting(seconds) { seconds } else { none })
+}
+
+fn Trial.starts(self) -> List<Duration> {
   @entries.filter(entry => entry.event is :started).map(entry => entry.time)
 }
 
-fn Outcome.stops(self) -> List<(Duration, Reason)> {
+fn Trial.stops(self) -> List<(Duration, Reason)> {
   @entries.filter_map(entry => {
     :stopped(run) = entry.event else return none
     (entry.time, run.reason)
   })
 }
+
+fn Trial.reasons(self) -> List<Reason> { @stops().map(stop => stop.1) }
 
 // A well that keeps up with the pump, and a tank that takes days to fill.
 const ample = SitePlan { half_life: 5m, tank_litres: 1_000_000.0 }
@@ -49,20 +82,20 @@ const ample = SitePlan { half_life: 5m, tank_litres: 1_000_000.0 }
 fn with_fault(fault: Fault) -> SitePlan { SitePlan { ..ample, faults: [fault] } }
 
 test "a weak supply stops the motor as soon as it drops below its minimum speed" {
-  outcome = run_site(with_fault(Fault { kind: :weak_supply, start: 10m }), 1h)
-  expect outcome.stops()[0] == (10m + 2s, :too_slow)
-  expect outcome.stops()[1] == (outcome.starts()[1] + 3s, :too_slow)
+  trial = run_site(with_fault(Fault { kind: :weak_supply, start: 10m }), 1h)
+  expect trial.stops()[0] == (10m + 2s, :too_slow)
+  expect trial.stops()[1] == (trial.starts()[1] + 3s, :too_slow)
 }
 
 test "the pump waits out the backspin once a silent drive answers again" {
-  outcome = run_site(with_fault(Fault { kind: :silent_drive, start: 10m, length: 30m }), 1h)
-  expect outcome.stops() == [(10m, :no_answer)]
-  expect outcome.starts() == [2m, 42m]
+  trial = run_site(with_fault(Fault { kind: :silent_drive, start: 10m, length: 30m }), 1h)
+  expect trial.stops() == [(10m, :no_answer)]
+  expect trial.starts() == [2m, 42m]
 }
 
 test "the pump waits out the backspin after a power cut" {
-  outcome = run_site(with_fault(Fault { kind: :power_cut, start: 10m, length: 5s }), 1h)
-  expect outcome.starts() == [2m, 12m + 5s]
+  trial = run_site(with_fault(Fault { kind: :power_cut, start: 10m, length: 5s }), 1h)
+  expect trial.starts() == [2m, 12m + 5s]
 }
 
 test "a reset every three minutes neither beats the start limit nor stops the water for good" {
@@ -76,10 +109,10 @@ test "a reset every three minutes neither beats the start limit nor stops the wa
 
 test "a closed valve is told from air, and is tried less and less often until it's opened" {
   plan = with_fault(Fault { kind: :closed_valve, start: 10m, length: 1h })
-  outcome = run_site(SitePlan { ..plan, load: each(0.85, 1.0, 1.15) }, 3h)
-  expect outcome.stops()[0] == (10m + 5s, :closed_valve)
-  expect outcome.stops().map(stop => stop.1) == [:closed_valve, :closed_valve, :closed_valve]
-  expect outcome.starts().map(start => start.seconds() / 60) == [2, 20, 40, 80]
+  trial = run_site(SitePlan { ..plan, load: each(0.85, 1.0, 1.15) }, 3h)
+  expect trial.stops()[0] == (10m + 5s, :closed_valve)
+  expect trial.reasons() == [:closed_valve, :closed_valve, :closed_valve]
+  expect trial.starts().map(start => start.seconds() / 60) == [2, 20, 40, 80]
 }
 
 test "a run that finds water starts the rests over, even if a reset ends it" {
@@ -88,16 +121,16 @@ test "a run that finds water starts the rests over, even if a reset ends it" {
     Fault { kind: :closed_valve, start: 85m },
   ]
 
-  outcome = run_site(SitePlan { ..ample, faults, resets: [85m] }, 2h)
-  expect outcome.starts().map(start => start.seconds() / 60) == [2, 20, 40, 80, 87, 97, 117]
+  trial = run_site(SitePlan { ..ample, faults, resets: [85m] }, 2h)
+  expect trial.starts().map(start => start.seconds() / 60) == [2, 20, 40, 80, 87, 97, 117]
 }
 
 test "a well that has gone dry is told from a closed valve, and a reset doesn't cut its rest" {
   plan = SitePlan { ..ample, water_table: 65.0, load: each(0.85, 1.0, 1.15), resets: [30m] }
-  outcome = run_site(plan, 4h)
-  expect outcome.stops().map(stop => stop.1) == [:air, :air, :air]
-  expect outcome.starts()[1] > 1h
-  expect outcome.site.seconds_dry == 6
+  trial = run_site(plan, 4h)
+  expect trial.reasons() == [:air, :air, :air]
+  expect trial.starts()[1] > 1h
+  expect trial.site().seconds_dry == 6
 }
 
 // The simulated pump is a little weaker than its data sheet, which makes the water seem about a
@@ -106,34 +139,34 @@ fn is_near(centimetres: Int, true_depth: F64) -> Bool {
   -1.0 < F64(centimetres) / 100.0 - true_depth < 3.0
 }
 
-fn Outcome.surveys(self) -> Int { @entries.count(entry => entry.event is :surveyed(_)) }
+fn Trial.surveys(self) -> Int { @entries.count(entry => entry.event is :surveyed(_)) }
 
 test "the first run learns the motor's power and the water's depth" (seed: Int) {
   water_table = each(35.0, 45.0, 55.0)
   load = each(0.85, 1.15)
-  outcome = run_site(SitePlan { ..ample, water_table, load, seed }, 5m)
-  curve = outcome.record.knowledge.curve else panic("nothing was learned")
+  trial = run_site(SitePlan { ..ample, water_table, load, seed }, 5m)
+  curve = trial.record().knowledge.curve else panic("nothing was learned")
   expect (F64(curve.shutoff) / 800.0 - load).abs() < 0.01
-  expect is_near(curve.depth, outcome.site.well.depth)
+  expect is_near(curve.depth, trial.site().well.depth)
 }
 
 test "a survey that a closed valve spoils is thrown away, and done again" {
-  outcome = run_site(with_fault(Fault { kind: :closed_valve, start: 195s, length: 1m }), 20m)
-  expect outcome.stops() == [(4m, :odd_load)]
-  expect outcome.surveys() == 1
+  trial = run_site(with_fault(Fault { kind: :closed_valve, start: 195s, length: 1m }), 20m)
+  expect trial.stops() == [(4m, :odd_load)]
+  expect trial.surveys() == 1
 }
 
 test "a valve that's shut for a moment in a survey doesn't cost the village water" {
   usual = SitePlan { water_table: 50.0 }
   plan = SitePlan { ..usual, faults: [Fault { kind: :closed_valve, start: 205s, length: 2s }] }
-  expect run_site(plan, 24h).site.litres_delivered
-    > 0.9 * run_site(usual, 24h).site.litres_delivered
+  expect run_site(plan, 24h).site().litres_delivered
+    > 0.9 * run_site(usual, 24h).site().litres_delivered
 }
 
 test "the survey is repeated every 50 runs" {
-  outcome = run_site(SitePlan { ..ample, tank_litres: 1000.0 }, 36h)
-  expect 50 < outcome.starts().size <= 100
-  expect outcome.surveys() == 2
+  trial = run_site(SitePlan { ..ample, tank_litres: 1000.0 }, 36h)
+  expect 50 < trial.starts().size <= 100
+  expect trial.surveys() == 2
 }
 
 test "the run after air or a closed valve is a survey, and the run after other faults isn't" {
@@ -145,53 +178,53 @@ test "the run after air or a closed valve is a survey, and the run after other f
   )
 
   plan = with_fault(Fault { kind, start: 10m, length: 4m })
-  outcome = run_site(SitePlan { ..plan, half_life: 1m }, 90m)
-  expect outcome.stops().map(stop => stop.1) == [reason]
-  expect outcome.starts().size == 2 and outcome.surveys() == surveys
+  trial = run_site(SitePlan { ..plan, half_life: 1m }, 90m)
+  expect trial.reasons() == [reason]
+  expect trial.starts().size == 2 and trial.surveys() == surveys
 }
 
 // The pump outruns this well, and the tank is too large to fill.
 const thirsty = SitePlan { tank_litres: 1_000_000.0 }
 
 test "the well is rested before it runs dry, at the depth that the controller reports" (seed: Int) {
-  outcome = run_site(SitePlan { ..thirsty, load: each(0.85, 1.15), seed }, 3h)
-  expect outcome.stops().size >= 2
-  for entry in outcome.entries {
+  trial = run_site(SitePlan { ..thirsty, load: each(0.85, 1.15), seed }, 3h)
+  expect trial.stops().size >= 2
+  for entry in trial.entries {
     :stopped(run) = entry.event else continue
     expect run.reason == :low_water
     expect run.depth is some(depth) and is_near(depth, entry.depth)
   }
 
-  expect outcome.site.well.deepest < 58.0 and outcome.site.seconds_dry == 0
+  expect trial.site().well.deepest < 58.0 and trial.site().seconds_dry == 0
 }
 
 test "a well that keeps up is never rested" { expect run_site(ample, 6h).stops() == [] }
 
 test "a record from a motor with a different load is soon corrected" {
   (before, after) = each((0.85, 1.15), (1.15, 0.85), (1.0, 0.93))
-  learned = run_site(SitePlan { ..thirsty, load: before }, 5m).record
-  outcome = run_site(SitePlan { ..thirsty, load: after }, 6h, stored: :found(learned))
-  expect outcome.surveys() == 1 and outcome.site.seconds_dry == 0
-  expect outcome.stops().last()?.1 == :low_water
-  expect outcome.site.litres_delivered > 5000.0
+  learned = run_site(SitePlan { ..thirsty, load: before }, 5m).record()
+  trial = run_site(SitePlan { ..thirsty, load: after }, 6h, stored: :found(learned))
+  expect trial.surveys() == 1 and trial.site().seconds_dry == 0
+  expect trial.stops().last()?.1 == :low_water
+  expect trial.site().litres_delivered > 5000.0
 }
 
 test "a lighter motor on an old record isn't taken for low water or a closed valve" {
-  learned = run_site(SitePlan { ..ample, load: each(0.95, 1.15) }, 5m).record
+  learned = run_site(SitePlan { ..ample, load: each(0.95, 1.15) }, 5m).record()
   plan = SitePlan { ..ample, water_table: 48.0, load: 0.85 }
   expect run_site(plan, 10m, stored: :found(learned)).stops() == []
 }
 
 test "a closed valve under a heavier motor on an old record isn't taken for low water" {
-  learned = run_site(SitePlan { ..ample, load: 0.85 }, 5m).record
+  learned = run_site(SitePlan { ..ample, load: 0.85 }, 5m).record()
   plan = SitePlan { ..with_fault(Fault { kind: :closed_valve, start: 0s }), load: 1.15 }
   expect run_site(plan, 10m, stored: :found(learned)).stops() == [(2m + 7s, :closed_valve)]
 }
 
 test "a motor that has become even a little heavier doesn't run the well dry" (seed: Int) {
-  learned = run_site(SitePlan { ..thirsty, seed }, 5m).record
+  learned = run_site(SitePlan { ..thirsty, seed }, 5m).record()
   plan = SitePlan { ..thirsty, load: each(1.01, 1.02, 1.03, 1.05), seed }
-  expect run_site(plan, 2h, stored: :found(learned)).site.well.deepest < 59.0
+  expect run_site(plan, 2h, stored: :found(learned)).site().well.deepest < 59.0
 }
 
 test "a well that has become far slower than its fit isn't drawn down a little at a time" {
@@ -205,56 +238,56 @@ test "a well that has become far slower than its fit isn't drawn down a little a
     daily_demand: 60_000.0,
   }
 
-  learned = run_site(quick, 24h).record
+  learned = run_site(quick, 24h).record()
   slow = SitePlan { settings, water_table: pump - each(7.0, 5.0), half_life: 12h }
-  expect run_site(slow, 48h, stored: :found(learned)).site.seconds_dry == 0
+  expect run_site(slow, 48h, stored: :found(learned)).site().seconds_dry == 0
 }
 
 test "a reset just after a survey doesn't lose it" {
   expect run_site(SitePlan { ..ample, resets: [4m + 1s] }, 15m).surveys() == 1
 }
 
-fn Outcome.has_fitted(self, half_life: Duration, water_table: F64) -> Bool {
-  fit = @record.knowledge.refill.fit else return false
+fn Trial.has_fitted(self, half_life: Duration, water_table: F64) -> Bool {
+  fit = @record().knowledge.refill.fit else return false
   0.75 < F64(fit.half_life) / half_life.float_seconds() < 1.25
     and is_near(fit.water_table, water_table)
 }
 
 test "two days are enough to fit how quickly the well refills" {
   half_life = each(30m, 90m, 4h)
-  outcome = run_site(SitePlan { half_life }, 48h)
-  expect outcome.has_fitted(half_life, 40.0)
-  expect outcome.site.seconds_dry == 0
+  trial = run_site(SitePlan { half_life }, 48h)
+  expect trial.has_fitted(half_life, 40.0)
+  expect trial.site().seconds_dry == 0
 }
 
 test "a slow well that's often found low still has its refill fitted" {
-  fit = run_site(SitePlan { water_table: 52.0, half_life: 12h }, 120h).record.knowledge.refill.fit
+  fit = run_site(SitePlan { water_table: 52.0, half_life: 12h }, 120h).record().knowledge.refill.fit
   expect fit is some(found) and found.half_life > 4 * 3600
 }
 
 test "a dry season is seen as a lower water table, and not as a slower well" {
-  outcome = run_site(SitePlan { ..thirsty, faults: [Fault { kind: :dry_season, start: 12h }] }, 72h)
-  expect outcome.has_fitted(45m, 48.0)
-  expect outcome.site.seconds_dry == 0
+  trial = run_site(SitePlan { ..thirsty, faults: [Fault { kind: :dry_season, start: 12h }] }, 72h)
+  expect trial.has_fitted(45m, 48.0)
+  expect trial.site().seconds_dry == 0
 }
 
-fn Outcome.times_of(self, event: Event) -> List<Duration> {
+fn Trial.times_of(self, event: Event) -> List<Duration> {
   @entries.filter(entry => entry.event == event).map(entry => entry.time)
 }
 
 test "a leaking check valve is reported once, doesn't stop the pump, and is cleared when mended" {
   leak = Fault { kind: :leak, start: 30m, length: 4h }
-  outcome = run_site(SitePlan { ..thirsty, load: each(0.85, 1.15), faults: [leak] }, 8h)
-  expect outcome.times_of(:check_valve_leaks) == [outcome.starts()[1] + 56s]
-  expect outcome.times_of(:check_valve_holds) is [mended] and mended > 270m
-  expect outcome.stops().all(stop => stop.1 == :low_water)
+  trial = run_site(SitePlan { ..thirsty, load: each(0.85, 1.15), faults: [leak] }, 8h)
+  expect trial.times_of(:check_valve_leaks) == [trial.starts()[1] + 56s]
+  expect trial.times_of(:check_valve_holds) is [mended] and mended > 270m
+  expect trial.stops().all(stop => stop.1 == :low_water)
 }
 
 test "a reset just after a leak's warning doesn't lose it" {
   plan = SitePlan { tank_litres: 500.0, faults: [Fault { kind: :leak, start: 0s }] }
   warned = run_site(plan, 6h).times_of(:check_valve_leaks)[0]
-  outcome = run_site(SitePlan { ..plan, resets: [warned + 1s] }, warned + 2s)
-  expect outcome.record.knowledge.is_check_valve_leaking
+  trial = run_site(SitePlan { ..plan, resets: [warned + 1s] }, warned + 2s)
+  expect trial.record().knowledge.is_check_valve_leaking
 }
 
 test "a short stop doesn't clear a leak" {
@@ -263,8 +296,8 @@ test "a short stop doesn't clear a leak" {
     Fault { kind: :power_cut, start: 1s, length: 5m },
   ]
 
-  outcome = run_site(SitePlan { ..ample, faults, resets: [20m] }, 30m)
-  expect outcome.starts().size == 2 and outcome.record.knowledge.is_check_valve_leaking
+  trial = run_site(SitePlan { ..ample, faults, resets: [20m] }, 30m)
+  expect trial.starts().size == 2 and trial.record().knowledge.is_check_valve_leaking
 }
 
 test "a sound check valve is never reported" (seed: Int) {
@@ -277,9 +310,9 @@ test "water that falls quickly as a run begins isn't taken for a leak" {
 }
 
 test "the water that's reported is within 4% of what reached the tank" (seed: Int) {
-  outcome = run_site(SitePlan { ..thirsty, load: each(0.85, 1.15), seed }, 3h)
-  reported = F64(outcome.record.knowledge.millilitres) / 1000.0
-  expect (reported / outcome.site.litres_delivered - 1.0).abs() < 0.04
+  trial = run_site(SitePlan { ..thirsty, load: each(0.85, 1.15), seed }, 3h)
+  reported = F64(trial.record().knowledge.millilitres) / 1000.0
+  expect (reported / trial.site().litres_delivered - 1.0).abs() < 0.04
 }
 
 type Minute = Int where 0 <= it < 240
@@ -329,13 +362,13 @@ test "whatever goes wrong, the motor's rules hold and no fault is mistaken for a
     plan.faults.push(Fault { kind: trouble.kind, start, length: 1s * Int(trouble.length) })
   }
 
-  outcome = run_site(plan, 4h)
+  trial = run_site(plan, 4h)
   kinds = troubles.map(trouble => trouble.kind)
-  reasons = outcome.stops().map(stop => stop.1)
-  expect outcome.site.seconds_dry > 0 or not reasons.has(:air)
+  reasons = trial.reasons()
+  expect trial.site().seconds_dry > 0 or not reasons.has(:air)
   expect kinds.has(:closed_valve) or not reasons.has(:closed_valve)
   expect kinds.has(:weak_supply) or not reasons.has(:too_slow)
-  expect kinds.has(:leak) or outcome.times_of(:check_valve_leaks) == []
+  expect kinds.has(:leak) or trial.times_of(:check_valve_leaks) == []
 }
 
 test "with nothing wrong, a well never runs dry, and only a full tank or low water stops it" (
@@ -343,9 +376,9 @@ test "with nothing wrong, a well never runs dry, and only a full tank or low wat
   water_table: HealthyMetres,
   settings: Settings,
 ) {
-  outcome = run_site(village.installed(water_table, settings), 10h)
-  expect outcome.site.seconds_dry == 0 and outcome.site.litres_delivered > 200.0
-  expect outcome.stops().all(stop => stop.1 is :tank_full | :low_water)
+  trial = run_site(village.installed(water_table, settings), 10h)
+  expect trial.site().seconds_dry == 0 and trial.site().litres_delivered > 200.0
+  expect trial.stops().all(stop => stop.1 is :tank_full | :low_water)
 }
 
 test "whichever motor the record came from, each stop gives the true reason" (
@@ -355,7 +388,7 @@ test "whichever motor the record came from, each stop gives the true reason" (
   is_valve_closed: Bool,
   settings: Settings,
 ) {
-  learned = run_site(earlier.0.plan(earlier.1), 5m).record
+  learned = run_site(earlier.0.plan(earlier.1), 5m).record()
   var plan = village.installed(water_table, settings)
   if is_valve_closed { plan.faults.push(Fault { kind: :closed_valve, start: 0s }) }
 
@@ -401,7 +434,7 @@ test "however a run's first minute goes, a leak is only reported if there is one
     half_life: 1m * half_life,
   }
 
-  stored: Stored = if has_record { :found(run_site(plan, 5m).record) } else { :blank }
+  stored: Stored = if has_record { :found(run_site(plan, 5m).record()) } else { :blank }
   for kind in Kind.all.filter(kind => kind is not :leak) {
     for second in 90..180 by 5 {
       plan.faults = [Fault { kind, start: 1s * second, length: 1s * Int(length) }]
@@ -417,7 +450,7 @@ test "a pipe that has drained is reported, whatever the well, the motor and the 
   pump_metres: PumpMetres,
 ) {
   stored: Stored =
-    earlier.map(other => Stored.found(run_site(other.plan(40), 5m).record)) else :blank
+    earlier.map(other => Stored.found(run_site(other.plan(40), 5m).record())) else :blank
 
   var plan = village.installed(water_table, Settings { pump_metres })
   plan.faults = [
@@ -478,17 +511,13 @@ test "however a run that found water ends, the rests that follow it start over" 
     none => plan.resets.push(end)
   }
 
-  rests = run_site(plan, end + 5m).entries.filter_map(entry => {
-    :resting(seconds) = entry.event else return none
-    seconds / 60
-  })
-
+  rests = run_site(plan, end + 5m).rests().map(seconds => seconds / 60)
   expect rests is [10, 20, 40, 5 | 10]
 }
 
 // The most runs in a row that were stopped or reset before they had lasted two minutes, not
 // counting those that found the water low.
-fn Outcome.most_runs_cut_short(self) -> Int {
+fn Trial.most_runs_cut_short(self) -> Int {
   var most = 0, in_a_row = 0, start: Duration? = none
   for entry in @entries {
     if entry.event is :started { start = entry.time }
@@ -515,7 +544,7 @@ test "through resets and faults, on any old record, a healthy well is rested bef
   learned = run_site(
     SitePlan { ..earlier_village.plan(earlier_table), settings: earlier_settings },
     1h * hours + 5m,
-  ).record
+  ).record()
 
   // A healthy well's water table stays 8 m above the pump, even in a dry season.
   var plan = village.installed(water_table, settings)
@@ -526,15 +555,15 @@ test "through resets and faults, on any old record, a healthy well is rested bef
   plan.add_mishaps(mild, resets)
 
   // Three runs in a row that are cut short can use up the room below the rest mark.
-  outcome = run_site(plan, 24h, stored: :found(learned))
-  expect outcome.site.seconds_dry == 0 or outcome.most_runs_cut_short() >= 3
+  trial = run_site(plan, 24h, stored: :found(learned))
+  expect trial.site().seconds_dry == 0 or trial.most_runs_cut_short() >= 3
 }
 
 test "when every run is cut short, the well does run dry, and the stop for air saves the pump" {
   resets: List<Offset> = List.filled_by(100, i => 200s * (i + 1))
-  outcome = run_site(SitePlan { ..thirsty, water_table: 55.0, half_life: 12h, resets }, 3h)
-  expect outcome.most_runs_cut_short() >= 3 and outcome.site.seconds_dry == 1
-  expect outcome.stops().map(stop => stop.1) == [:air]
+  trial = run_site(SitePlan { ..thirsty, water_table: 55.0, half_life: 12h, resets }, 3h)
+  expect trial.most_runs_cut_short() >= 3 and trial.site().seconds_dry == 1
+  expect trial.reasons() == [:air]
 }
 
 test "whatever went wrong, the village gets water again once it's over" (
@@ -554,28 +583,28 @@ test "whatever went wrong, the village gets water again once it's over" (
   // The mishaps are over in 12 hours, and the well recovers from a drought in the next 12.
   plan.half_life = min(plan.half_life, 2h)
   plan.add_mishaps(mishaps, resets)
-  before = run_site(plan, 24h).site.litres_delivered
-  outcome = run_site(plan, 32h)
-  expect outcome.site.litres_delivered > before + 200.0
-  expect outcome.stops().all(stop => stop.0 < 24h or stop.1 is :low_water)
+  before = run_site(plan, 24h).site().litres_delivered
+  trial = run_site(plan, 32h)
+  expect trial.site().litres_delivered > before + 200.0
+  expect trial.stops().all(stop => stop.0 < 24h or stop.1 is :low_water)
 }
 
 test "an ordinary village gets all the water that it wants for three days" {
-  expect run_site(SitePlan {}, 72h).site.tank.litres_short == 0.0
+  expect run_site(SitePlan {}, 72h).site().tank.litres_short == 0.0
 }
 
 const deepest = Settings { pump_metres: 70, margin_metres: 3 }
 
 test "a light motor on a long lift isn't taken for a closed valve, in a survey or after a reset" {
   plan = SitePlan { ..ample, settings: deepest, water_table: 63.0, half_life: 1m, load: 0.85 }
-  outcome = run_site(SitePlan { ..plan, resets: [10m] }, 20m)
-  expect outcome.stops() == [] and outcome.starts().size == 2 and outcome.surveys() == 1
+  trial = run_site(SitePlan { ..plan, resets: [10m] }, 20m)
+  expect trial.stops() == [] and trial.starts().size == 2 and trial.surveys() == 1
 }
 
 // The record of a motor with this load, or else a blank one.
 fn learned_with(load: Percent?) -> Stored {
   percent = load else return :blank
-  :found(run_site(SitePlan { load: F64(percent) / 100.0 }, 5m).record)
+  :found(run_site(SitePlan { load: F64(percent) / 100.0 }, 5m).record())
 }
 
 test "at every depth and load, on any record, air, low water and a closed valve are told apart" (
@@ -594,7 +623,7 @@ test "at every depth and load, on any record, air, low water and a closed valve 
     water_table = F64(settings.pump_metres) - above_pump
     var plan = SitePlan { ..ample, settings, water_table, half_life: 1m, load, seed }
     if reason is :closed_valve { plan.faults.push(Fault { kind: :closed_valve, start: 0s }) }
-    expect run_site(plan, 8m, stored).stops().map(stop => stop.1) == [reason]
+    expect run_site(plan, 8m, stored).reasons() == [reason]
   }
 }
 
@@ -612,7 +641,7 @@ test "a slow well that's 3 m above the pump doesn't run dry, however high the pu
   pump_metres = each(45, 52, 60, 70)
   settings = Settings { pump_metres }
   plan = SitePlan { settings, water_table: F64(pump_metres - 3), half_life: 12h }
-  expect run_site(plan, 48h).site.seconds_dry == 0
+  expect run_site(plan, 48h).site().seconds_dry == 0
 }
 
 test "at the smallest margin, a motor that's 1% heavier still leaves room below the water" (
@@ -621,9 +650,9 @@ test "at the smallest margin, a motor that's 1% heavier still leaves room below 
   pump_metres = each(45, 60, 70)
   settings = Settings { pump_metres, margin_metres: 3 }
   plan = SitePlan { ..thirsty, settings, water_table: F64(pump_metres - 10), half_life: 12h, seed }
-  learned = run_site(plan, 5m).record
-  outcome = run_site(SitePlan { ..plan, load: 1.01, seed: ~seed }, 1h, stored: :found(learned))
-  expect outcome.site.well.deepest < F64(pump_metres - 1)
+  learned = run_site(plan, 5m).record()
+  trial = run_site(SitePlan { ..plan, load: 1.01, seed: ~seed }, 1h, stored: :found(learned))
+  expect trial.site().well.deepest < F64(pump_metres - 1)
 }
 
 test "at any depth, even with a drained pipe, a well is rested near the depth that was set" (
@@ -639,9 +668,9 @@ test "at any depth, even with a drained pipe, a well is rested near the depth th
     faults: [Fault { kind: :leak, start: 0s }],
   }
 
-  outcome = run_site(plan, 3h)
-  expect outcome.stops().size >= 2
-  for entry in outcome.entries {
+  trial = run_site(plan, 3h)
+  expect trial.stops().size >= 2
+  for entry in trial.entries {
     :stopped(run) = entry.event else continue
     expect run.reason == :low_water and is_near(100 * settings.rest_metres(), entry.depth)
   }
@@ -655,7 +684,7 @@ test "a day with 50,000 faults of any kind, or resets, is quick to simulate" {
     none => SitePlan { resets: times }
   }
 
-  expect run_site(plan, 24h).site.now == 86_400
+  expect run_site(plan, 24h).site().now == 86_400
 }
 
 // A rest after a run that found water, and the half-life that the controller then went by.
@@ -663,27 +692,23 @@ data Rested { seconds: Int, half_life: Int }
 
 // Runs the site `runs` times on one record, as that many commands would.
 fn rests_in(plan: SitePlan, time: Duration, runs: Int = 1) -> List<Rested> {
-  with Memory = (FakeMemory { stored: :blank }) {
-    var rests = List<Rested>()
-    for _ in 0..runs {
-      var simulation = Simulation.new(plan)
-      while simulation.site.now < time.seconds() {
-        var rest: Int? = none
-        simulation.run_until(simulation.site.now + 60, (_, event) => {
-          if event is :resting(seconds) { rest = seconds }
-        })
-
-        known = simulation.controller.pilot.knowledge
-        if rest is some(seconds) and known.rest.doublings == 1 {
-          rests.push(Rested { seconds, half_life: known.refill.half_life() })
-        }
+  var rests = List<Rested>(), stored = Stored.blank
+  for _ in 0..runs {
+    var trial = Trial.new(plan, stored)
+    while trial.site().now < time.seconds() {
+      trial.entries.clear()
+      trial.run_for(1m)
+      seconds = trial.rests().last() else continue
+      known = trial.record().knowledge
+      if known.rest.doublings == 1 {
+        rests.push(Rested { seconds, half_life: known.refill.half_life() })
       }
-
-      simulation.switch_off((_, _) => {})
     }
 
-    rests
+    stored = trial.switch_off()
   }
+
+  rests
 }
 
 // How many short rests came before each long one.
@@ -743,14 +768,11 @@ test "a well that stands all night with a full tank needs no long rest" {
 
 // The litres that reach the tank in the three days after the first week. The well mustn't run dry.
 fn litres_after_a_week(plan: SitePlan, stored: Stored = :blank) -> F64 {
-  with Memory = (FakeMemory { stored }) {
-    var simulation = Simulation.new(plan)
-    simulation.run_until(7 * 86_400, (_, _) => {})
-    before = simulation.site.litres_delivered
-    simulation.run_until(10 * 86_400, (_, _) => {})
-    expect simulation.site.seconds_dry == 0
-    simulation.site.litres_delivered - before
-  }
+  var trial = run_site(plan, 24h * 7, stored)
+  before = trial.site().litres_delivered
+  trial.run_for(24h * 3)
+  expect trial.site().seconds_dry == 0
+  trial.site().litres_delivered - before
 }
 
 const good_well = SitePlan { water_table: 47.0, half_life: 20m }
@@ -764,7 +786,7 @@ test "six dry hours don't leave a good well on six-hour rests" {
 test "nor does a water table that rises between two runs" {
   set_time_limit(120s)
   risen = SitePlan { water_table: 46.0, half_life: 2h, seed: each(6, 7, 9, 14) }
-  learned = run_site(SitePlan { ..risen, water_table: 52.0 }, 24h * 20).record
+  learned = run_site(SitePlan { ..risen, water_table: 52.0 }, 24h * 20).record()
   expect litres_after_a_week(risen, :found(learned)) > 0.9 * litres_after_a_week(risen)
 }
 
@@ -805,7 +827,7 @@ test "whatever has been fitted, a well that's steady for a week gives its water 
     plan.resets = List.filled_by(240 / hours, i => 1h * hours * (i + 1))
   }
 
-  var learned = run_site(plan, 5m).record
+  var learned = run_site(plan, 5m).record()
   learned.knowledge.refill = refill
   expect litres_after_a_week(plan, :found(learned)) > 0.8 * litres_after_a_week(plan)
 }
