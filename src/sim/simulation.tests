@@ -79,6 +79,11 @@ fn Trial.reasons(self) -> List<Reason> { @stops().map(stop => stop.1) }
 // A well that keeps up with the pump, and a tank that takes days to fill.
 const ample = SitePlan { half_life: 5m, tank_litres: 1_000_000.0 }
 
+// The first of these times is one period after the start.
+fn regular_times(period: Duration, count: Int) -> List<Offset> {
+  List.filled_by(count, i => period * (i + 1))
+}
+
 fn with_fault(fault: Fault) -> SitePlan { SitePlan { ..ample, faults: [fault] } }
 
 test "a weak supply stops the motor as soon as it drops below its minimum speed" {
@@ -99,7 +104,7 @@ test "the pump waits out the backspin after a power cut" {
 }
 
 test "a reset every three minutes neither beats the start limit nor stops the water for good" {
-  resets: List<Offset> = List.filled_by(60, i => 3m * (i + 1))
+  resets = regular_times(3m, 60)
   starts = run_site(SitePlan { ..ample, resets }, 3h).starts()
 
   // Two of every three minutes are saved, so an hour's wait takes about an hour and a half.
@@ -315,12 +320,10 @@ test "the water that's reported is within 4% of what reached the tank" (seed: In
   expect (reported / trial.site().litres_delivered - 1.0).abs() < 0.04
 }
 
-type Minute = Int where 0 <= it < 240
 type Metres = Int where 35 <= it <= 70
 type HealthyMetres = Int where 35 <= it <= 52
 type HalfLifeMinutes = Int where 1 <= it <= 720
 type Percent = Int where 85 <= it <= 115
-data Trouble { kind: Kind, start: Minute, second: u8, length: u16 }
 
 data Village {
   half_life: HalfLifeMinutes,
@@ -352,18 +355,13 @@ test "whatever goes wrong, the motor's rules hold and no fault is mistaken for a
   village: Village,
   settings: Settings,
   water_table: Metres,
-  troubles: List<Trouble>,
-  resets: List<Minute>,
+  mishaps: List<Mishap>,
+  resets: List<Second>,
 ) {
   var plan = village.installed(water_table, settings)
-  for minute in resets { plan.resets.push(1m * minute) }
-  for trouble in troubles {
-    start = 1m * trouble.start + 1s * Int(trouble.second)
-    plan.faults.push(Fault { kind: trouble.kind, start, length: 1s * Int(trouble.length) })
-  }
-
-  trial = run_site(plan, 4h)
-  kinds = troubles.map(trouble => trouble.kind)
+  add_mishaps(edit plan, mishaps, resets)
+  trial = run_site(plan, 6h)
+  kinds = mishaps.map(mishap => mishap.kind)
   reasons = trial.reasons()
   expect trial.site().seconds_dry > 0 or not reasons.has(:air)
   expect kinds.has(:closed_valve) or not reasons.has(:closed_valve)
@@ -466,10 +464,10 @@ data Mishap { kind: Kind, start: Second, length: Second }
 type Mishaps = List<Mishap> where it.size <= 12
 type Resets = List<Second> where it.size <= 24
 
-fn SitePlan.add_mishaps(edit self, mishaps: [Mishap], resets: [Second]) {
-  for second in resets { @resets.push(1s * second) }
-  for mishap in mishaps {
-    @faults.push(Fault { kind: mishap.kind, start: 1s * mishap.start, length: 1s * mishap.length })
+fn add_mishaps(edit plan: SitePlan, mishaps: [Mishap], resets: [Second]) {
+  for second in resets { plan.resets.push(1s * second) }
+  for Mishap { kind, start, length } in mishaps {
+    plan.faults.push(Fault { kind, start: 1s * start, length: 1s * length })
   }
 }
 
@@ -479,7 +477,7 @@ test "whatever ended the run before it, a rest that brings back the water teache
   mishaps: Mishaps,
 ) {
   var plan = village.plan(water_table), is_fit_owed = false
-  plan.add_mishaps(mishaps, [])
+  add_mishaps(edit plan, mishaps, [])
   for entry in run_site(plan, 12h).entries {
     match entry.event {
       :stopped(run) => {
@@ -552,7 +550,7 @@ test "through resets and faults, on any old record, a healthy well is rested bef
   mild = mishaps.filter(
     mishap => mishap.kind is not :drought and (mishap.kind is not :dry_season or is_high)
   )
-  plan.add_mishaps(mild, resets)
+  add_mishaps(edit plan, mild, resets)
 
   // Three runs in a row that are cut short can use up the room below the rest mark.
   trial = run_site(plan, 24h, stored: :found(learned))
@@ -560,7 +558,7 @@ test "through resets and faults, on any old record, a healthy well is rested bef
 }
 
 test "when every run is cut short, the well does run dry, and the stop for air saves the pump" {
-  resets: List<Offset> = List.filled_by(100, i => 200s * (i + 1))
+  resets = regular_times(200s, 100)
   trial = run_site(SitePlan { ..thirsty, water_table: 55.0, half_life: 12h, resets }, 3h)
   expect trial.most_runs_cut_short() >= 3 and trial.site().seconds_dry == 1
   expect trial.reasons() == [:air]
@@ -582,7 +580,7 @@ test "whatever went wrong, the village gets water again once it's over" (
 
   // The mishaps are over in 12 hours, and the well recovers from a drought in the next 12.
   plan.half_life = min(plan.half_life, 2h)
-  plan.add_mishaps(mishaps, resets)
+  add_mishaps(edit plan, mishaps, resets)
   before = run_site(plan, 24h).site().litres_delivered
   trial = run_site(plan, 32h)
   expect trial.site().litres_delivered > before + 200.0
@@ -678,7 +676,7 @@ test "at any depth, even with a drained pipe, a well is rested near the depth th
 
 // This runs out of steps if each second looks through them all.
 test "a day with 50,000 faults of any kind, or resets, is quick to simulate" {
-  times: List<Offset> = List.filled_by(50_000, i => 3s * i)
+  times = [Offset(0s)] + regular_times(3s, 49_999)
   plan = match each(Kind.all.map(kind => some(kind)) + [none]) {
     some(kind) => SitePlan { faults: times.map(start => Fault { kind, start, length: 1s }) }
     none => SitePlan { resets: times }
@@ -727,12 +725,12 @@ fn gaps_in(rests: [Rested]) -> List<Int> {
 }
 
 test "a reset every four hours doesn't triple every rest" {
-  resets: List<Offset> = List.filled_by(179, i => 4h * (i + 1))
+  resets = regular_times(4h, 179)
   gaps = gaps_in(rests_in(SitePlan { half_life: 1h, resets }, 24h * 30))
   expect gaps.size > 5 and gaps.all(gap => gap >= 19)
 }
 
-test "nor do sixty runs of two hours" {
+test "sixty runs of two hours don't triple every rest" {
   gaps = gaps_in(rests_in(SitePlan { tank_litres: 50_000.0 }, 2h, runs: 60))
   expect gaps.size > 1 and gaps.all(gap => gap >= 19)
 }
@@ -750,7 +748,7 @@ test "however often rests are interrupted, and by what, 19 short ones come befor
 ) {
   set_time_limit(120s)
   var plan = SitePlan { ..village.plan(water_table), half_life: 1m * half_life, tank_litres: 1.0e9 }
-  times: List<Offset> = List.filled_by(72 * 60 / period, i => 1m * period * (i + 1))
+  times = regular_times(1m * period, 72 * 60 / period)
   match interruption {
     :fault(kind) => plan.faults = times.map(start => Fault { kind, start, length: 1m })
     :reset => plan.resets = times
@@ -783,7 +781,7 @@ test "six dry hours don't leave a good well on six-hour rests" {
   expect litres_after_a_week(upset) > 0.9 * litres_after_a_week(steady)
 }
 
-test "nor does a water table that rises between two runs" {
+test "a water table that rises between two runs doesn't leave a well on six-hour rests" {
   set_time_limit(120s)
   risen = SitePlan { water_table: 46.0, half_life: 2h, seed: each(6, 7, 9, 14) }
   learned = run_site(SitePlan { ..risen, water_table: 52.0 }, 24h * 20).record()
@@ -806,8 +804,7 @@ test "a record that's stuck on six-hour rests recovers, even if there's a reset 
   stuck = record.decode(saved) else panic("it doesn't open")
   expect stuck.knowledge.refill.half_life() > 6 * 3600
 
-  resets: List<Offset> = List.filled_by(each(0, 60), i => 4h * (i + 1))
-  plan = SitePlan { ..good_well, resets }
+  plan = SitePlan { ..good_well, resets: regular_times(4h, each(0, 60)) }
   expect litres_after_a_week(plan, :found(stuck)) > 0.9 * litres_after_a_week(plan)
 }
 
@@ -823,9 +820,7 @@ test "whatever has been fitted, a well that's steady for a week gives its water 
 ) {
   set_time_limit(120s)
   var plan = SitePlan { ..village.plan(water_table), tank_litres: 1.0e9 }
-  if reset_every is some(hours) {
-    plan.resets = List.filled_by(240 / hours, i => 1h * hours * (i + 1))
-  }
+  if reset_every is some(hours) { plan.resets = regular_times(1h * hours, 240 / hours) }
 
   var learned = run_site(plan, 5m).record()
   learned.knowledge.refill = refill
