@@ -1,10 +1,15 @@
-// These tests run the real controller on the simulated site, whose referee checks every second.
+// Runs the real controller on the simulated site, whose referee checks every second. The tests that
+// use this are in tests/, by subject.
 import codec
 import ../reason { Reason }
 import ../record { Memory, Record, Stored }
 import ../refill { Refill }
 import ../settings { PumpMetres, Settings }
 import ./fault { Fault, Kind, Offset }
+import ./tests/plans {
+  HealthyMetres, Metres, Mishaps, QuickMinutes, Resets, Village, add_mishaps, ample, deepest,
+  regular_times, thirsty, with_fault,
+}
 
 type FakeMemory { stored: Stored }
 
@@ -18,18 +23,18 @@ FakeMemory is Memory {
 }
 
 // An event, with the time and the true depth of the water.
-data Entry { time: Duration, depth: F64, event: Event }
+pub data Entry { time: Duration, depth: F64, event: Event }
 
 // A simulation, with the controller's memory and all that has happened so far.
-type Trial { simulation: Simulation, memory: FakeMemory, entries: List<Entry> = [] }
+pub type Trial { simulation: Simulation, memory: FakeMemory, pub entries: List<Entry> = [] }
 
-fn Trial.new(plan: SitePlan, stored: Stored) -> Trial {
+pub fn Trial.new(plan: SitePlan, stored: Stored) -> Trial {
   var memory = FakeMemory { stored }
   simulation = with Memory = edit memory { Simulation.new(plan) }
   Trial { simulation, memory }
 }
 
-fn Trial.run_for(edit self, time: Duration) {
+pub fn Trial.run_for(edit self, time: Duration) {
   end = @simulation.site.now + time.seconds()
   with Memory = edit @memory {
     @simulation.run_until(end, (site, event) => {
@@ -39,7 +44,7 @@ fn Trial.run_for(edit self, time: Duration) {
 }
 
 // Ends the trial as the command would, and returns what the next one would find.
-fn Trial.switch_off(edit self) -> Stored {
+pub fn Trial.switch_off(edit self) -> Stored {
   with Memory = edit @memory {
     @simulation.switch_off((_, _) => {})
   }
@@ -47,77 +52,45 @@ fn Trial.switch_off(edit self) -> Stored {
   @memory.stored
 }
 
-fn run_site(plan: SitePlan, time: Duration, stored: Stored = :blank) -> Trial {
+pub fn run_site(plan: SitePlan, time: Duration, stored: Stored = :blank) -> Trial {
   var trial = Trial.new(plan, stored)
   trial.run_for(time)
   trial
 }
 
-fn Trial.site(self) -> read Site { @simulation.site }
+pub fn Trial.site(self) -> read Site { @simulation.site }
 
 // What the controller knows now, whether or not it has been saved.
-fn Trial.record(self) -> Record { @simulation.controller.record() }
+pub fn Trial.record(self) -> Record { @simulation.controller.record() }
 
 // The length in seconds of each rest.
-fn Trial.rests(self) -> List<Int> {
+pub fn Trial.rests(self) -> List<Int> {
   @entries.filter_map(entry => if entry.event is :resting(seconds) { seconds } else { none })
 }
 
-fn Trial.starts(self) -> List<Duration> {
+pub fn Trial.starts(self) -> List<Duration> {
   @entries.filter(entry => entry.event is :started).map(entry => entry.time)
 }
 
-fn Trial.stops(self) -> List<(Duration, Reason)> {
+pub fn Trial.stops(self) -> List<(Duration, Reason)> {
   @entries.filter_map(entry => {
     :stopped(run) = entry.event else return none
     (entry.time, run.reason)
   })
 }
 
-fn Trial.reasons(self) -> List<Reason> { @stops().map(stop => stop.1) }
+pub fn Trial.reasons(self) -> List<Reason> { @stops().map(stop => stop.1) }
 
-// A well that keeps up with the pump, and a tank that takes days to fill.
-const ample = SitePlan { half_life: 5m, tank_litres: 1_000_000.0 }
+pub fn Trial.surveys(self) -> Int { @entries.count(entry => entry.event is :surveyed(_)) }
 
-// The first of these times is one period after the start.
-fn regular_times(period: Duration, count: Int) -> List<Offset> {
-  List.filled_by(count, i => period * (i + 1))
+pub fn Trial.times_of(self, event: Event) -> List<Duration> {
+  @entries.filter(entry => entry.event == event).map(entry => entry.time)
 }
 
-fn with_fault(fault: Fault) -> SitePlan { SitePlan { ..ample, faults: [fault] } }
-
-test "a weak supply stops the motor as soon as it drops below its minimum speed" {
-  trial = run_site(with_fault(Fault { kind: :weak_supply, start: 10m }), 1h)
-  expect trial.stops()[0] == (10m + 2s, :too_slow)
-  expect trial.stops()[1] == (trial.starts()[1] + 3s, :too_slow)
-}
-
-test "the pump waits out the backspin once a silent drive answers again" {
-  trial = run_site(with_fault(Fault { kind: :silent_drive, start: 10m, length: 30m }), 1h)
-  expect trial.stops() == [(10m, :no_answer)]
-  expect trial.starts() == [2m, 42m]
-}
-
-test "the pump waits out the backspin after a power cut" {
-  trial = run_site(with_fault(Fault { kind: :power_cut, start: 10m, length: 5s }), 1h)
-  expect trial.starts() == [2m, 12m + 5s]
-}
-
-test "a reset every three minutes neither beats the start limit nor stops the water for good" {
-  resets = regular_times(3m, 60)
-  starts = run_site(SitePlan { ..ample, resets }, 3h).starts()
-
-  // Two of every three minutes are saved, so an hour's wait takes about an hour and a half.
-  expect starts.size == 12 and starts[6] < 95m
-  for at in 6..starts.size { expect starts[at] - starts[at - 6] > 1h }
-}
-
-test "a closed valve is told from air, and is tried less and less often until it's opened" {
-  plan = with_fault(Fault { kind: :closed_valve, start: 10m, length: 1h })
-  trial = run_site(SitePlan { ..plan, load: each(0.85, 1.0, 1.15) }, 3h)
-  expect trial.stops()[0] == (10m + 5s, :closed_valve)
-  expect trial.reasons() == [:closed_valve, :closed_valve, :closed_valve]
-  expect trial.starts().map(start => start.seconds() / 60) == [2, 20, 40, 80]
+// The simulated pump is a little weaker than its data sheet, which makes the water seem about a
+// metre deeper than it is. The meter's noise adds up to two metres either way.
+pub fn is_near(centimetres: Int, true_depth: F64) -> Bool {
+  -1.0 < F64(centimetres) / 100.0 - true_depth < 3.0
 }
 
 test "a run that finds water starts the rests over, even if a reset ends it" {
@@ -129,22 +102,6 @@ test "a run that finds water starts the rests over, even if a reset ends it" {
   trial = run_site(SitePlan { ..ample, faults, resets: [85m] }, 2h)
   expect trial.starts().map(start => start.seconds() / 60) == [2, 20, 40, 80, 87, 97, 117]
 }
-
-test "a well that has gone dry is told from a closed valve, and a reset doesn't cut its rest" {
-  plan = SitePlan { ..ample, water_table: 65.0, load: each(0.85, 1.0, 1.15), resets: [30m] }
-  trial = run_site(plan, 4h)
-  expect trial.reasons() == [:air, :air, :air]
-  expect trial.starts()[1] > 1h
-  expect trial.site().seconds_dry == 6
-}
-
-// The simulated pump is a little weaker than its data sheet, which makes the water seem about a
-// metre deeper than it is. The meter's noise adds up to two metres either way.
-fn is_near(centimetres: Int, true_depth: F64) -> Bool {
-  -1.0 < F64(centimetres) / 100.0 - true_depth < 3.0
-}
-
-fn Trial.surveys(self) -> Int { @entries.count(entry => entry.event is :surveyed(_)) }
 
 test "the first run learns the motor's power and the water's depth" (seed: Int) {
   water_table = each(35.0, 45.0, 55.0)
@@ -188,9 +145,6 @@ test "the run after air or a closed valve is a survey, and the run after other f
   expect trial.starts().size == 2 and trial.surveys() == surveys
 }
 
-// The pump outruns this well, and the tank is too large to fill.
-const thirsty = SitePlan { tank_litres: 1_000_000.0 }
-
 test "the well is rested before it runs dry, at the depth that the controller reports" (seed: Int) {
   trial = run_site(SitePlan { ..thirsty, load: each(0.85, 1.15), seed }, 3h)
   expect trial.stops().size >= 2
@@ -212,18 +166,6 @@ test "a record from a motor with a different load is soon corrected" {
   expect trial.surveys() == 1 and trial.site().seconds_dry == 0
   expect trial.stops().last()?.1 == :low_water
   expect trial.site().litres_delivered > 5000.0
-}
-
-test "a lighter motor on an old record isn't taken for low water or a closed valve" {
-  learned = run_site(SitePlan { ..ample, load: each(0.95, 1.15) }, 5m).record()
-  plan = SitePlan { ..ample, water_table: 48.0, load: 0.85 }
-  expect run_site(plan, 10m, stored: :found(learned)).stops() == []
-}
-
-test "a closed valve under a heavier motor on an old record isn't taken for low water" {
-  learned = run_site(SitePlan { ..ample, load: 0.85 }, 5m).record()
-  plan = SitePlan { ..with_fault(Fault { kind: :closed_valve, start: 0s }), load: 1.15 }
-  expect run_site(plan, 10m, stored: :found(learned)).stops() == [(2m + 7s, :closed_valve)]
 }
 
 test "a motor that has become even a little heavier doesn't run the well dry" (seed: Int) {
@@ -276,10 +218,6 @@ test "a dry season is seen as a lower water table, and not as a slower well" {
   expect trial.site().seconds_dry == 0
 }
 
-fn Trial.times_of(self, event: Event) -> List<Duration> {
-  @entries.filter(entry => entry.event == event).map(entry => entry.time)
-}
-
 test "a leaking check valve is reported once, doesn't stop the pump, and is cleared when mended" {
   leak = Fault { kind: :leak, start: 30m, length: 4h }
   trial = run_site(SitePlan { ..thirsty, load: each(0.85, 1.15), faults: [leak] }, 8h)
@@ -320,86 +258,6 @@ test "the water that's reported is within 4% of what reached the tank" (seed: In
   expect (reported / trial.site().litres_delivered - 1.0).abs() < 0.04
 }
 
-type Metres = Int where 35 <= it <= 70
-type HealthyMetres = Int where 35 <= it <= 52
-type HalfLifeMinutes = Int where 1 <= it <= 720
-type Percent = Int where 85 <= it <= 115
-
-data Village {
-  half_life: HalfLifeMinutes,
-  spare_litres: u16,
-  demand: u16,
-  load: Percent,
-  seed: Int,
-}
-
-fn Village.plan(self, water_table: Int) -> SitePlan {
-  SitePlan {
-    water_table: F64(water_table),
-    half_life: 1m * @half_life,
-    tank_litres: 500.0 + F64(@spare_litres),
-    daily_demand: F64(@demand),
-    load: F64(@load) / 100.0,
-    seed: @seed,
-  }
-}
-
-// Tries both the usual settings and these. The water table moves with the pump, so that it's as far
-// above it as it would be above one at 60 m, but it's never higher than the command allows.
-fn Village.installed(self, water_table: Int, drawn: Settings) -> SitePlan {
-  settings = each(Settings {}, drawn)
-  SitePlan { ..@plan(max(water_table + settings.pump_metres - 60, 35)), settings }
-}
-
-test "whatever goes wrong, the motor's rules hold and no fault is mistaken for another" (
-  village: Village,
-  settings: Settings,
-  water_table: Metres,
-  mishaps: List<Mishap>,
-  resets: List<Second>,
-) {
-  var plan = village.installed(water_table, settings)
-  add_mishaps(edit plan, mishaps, resets)
-  trial = run_site(plan, 6h)
-  kinds = mishaps.map(mishap => mishap.kind)
-  reasons = trial.reasons()
-  expect trial.site().seconds_dry > 0 or not reasons.has(:air)
-  expect kinds.has(:closed_valve) or not reasons.has(:closed_valve)
-  expect kinds.has(:weak_supply) or not reasons.has(:too_slow)
-  expect kinds.has(:leak) or trial.times_of(:check_valve_leaks) == []
-}
-
-test "with nothing wrong, a well never runs dry, and only a full tank or low water stops it" (
-  village: Village,
-  water_table: HealthyMetres,
-  settings: Settings,
-) {
-  trial = run_site(village.installed(water_table, settings), 10h)
-  expect trial.site().seconds_dry == 0 and trial.site().litres_delivered > 200.0
-  expect trial.stops().all(stop => stop.1 is :tank_full | :low_water)
-}
-
-test "whichever motor the record came from, each stop gives the true reason" (
-  village: Village,
-  water_table: HealthyMetres,
-  earlier: (Village, HealthyMetres),
-  is_valve_closed: Bool,
-  settings: Settings,
-) {
-  learned = run_site(earlier.0.plan(earlier.1), 5m).record()
-  var plan = village.installed(water_table, settings)
-  if is_valve_closed { plan.faults.push(Fault { kind: :closed_valve, start: 0s }) }
-
-  for entry in run_site(plan, 2h, stored: :found(learned)).entries {
-    :stopped(run) = entry.event else continue
-    expect (run.reason is :closed_valve) == is_valve_closed
-    expect run.reason is :closed_valve | :tank_full | :low_water
-
-    // A motor that's within 1% passes as the same, which adds to the usual error in a depth.
-    if run.reason is :low_water { expect entry.depth > F64(plan.settings.rest_metres()) - 4.5 }
-  }
-}
-
 type BriefSeconds = Int where 1 <= it <= 20
 
 test "whenever a valve closes in a survey, a curve that's kept has the true depth" (
@@ -416,8 +274,6 @@ test "whenever a valve closes in a survey, a curve that's kept has the true dept
     }
   }
 }
-
-type QuickMinutes = Int where 1 <= it <= 5
 
 test "however a run's first minute goes, a leak is only reported if there is one" (
   village: Village,
@@ -458,18 +314,7 @@ test "a pipe that has drained is reported, whatever the well, the motor and the 
   expect run_site(plan, 15m, stored).times_of(:check_valve_leaks).size == 1
 }
 
-type Second = Int where 0 <= it < 6 * 3600
 type Hours = Int where 0 <= it <= 6
-data Mishap { kind: Kind, start: Second, length: Second }
-type Mishaps = List<Mishap> where it.size <= 12
-type Resets = List<Second> where it.size <= 24
-
-fn add_mishaps(edit plan: SitePlan, mishaps: [Mishap], resets: [Second]) {
-  for second in resets { plan.resets.push(1s * second) }
-  for Mishap { kind, start, length } in mishaps {
-    plan.faults.push(Fault { kind, start: 1s * start, length: 1s * length })
-  }
-}
 
 test "whatever ended the run before it, a rest that brings back the water teaches the fit" (
   village: Village,
@@ -589,50 +434,6 @@ test "whatever went wrong, the village gets water again once it's over" (
 
 test "an ordinary village gets all the water that it wants for three days" {
   expect run_site(SitePlan {}, 72h).site().tank.litres_short == 0.0
-}
-
-const deepest = Settings { pump_metres: 70, margin_metres: 3 }
-
-test "a light motor on a long lift isn't taken for a closed valve, in a survey or after a reset" {
-  plan = SitePlan { ..ample, settings: deepest, water_table: 63.0, half_life: 1m, load: 0.85 }
-  trial = run_site(SitePlan { ..plan, resets: [10m] }, 20m)
-  expect trial.stops() == [] and trial.starts().size == 2 and trial.surveys() == 1
-}
-
-// The record of a motor with this load, or else a blank one.
-fn learned_with(load: Percent?) -> Stored {
-  percent = load else return :blank
-  :found(run_site(SitePlan { load: F64(percent) / 100.0 }, 5m).record())
-}
-
-test "at every depth and load, on any record, air, low water and a closed valve are told apart" (
-  seed: Int,
-) {
-  set_time_limit(120s)
-  settings = Settings { pump_metres: each(45, 60, 61, 65, 70), margin_metres: 3 }
-  load = each(0.85, 1.0, 1.15)
-  stored = learned_with(each(none, some(85), some(115)))
-  for (above_pump, reason) in [
-    (-1.0, Reason.air),
-    (1.5, Reason.low_water),
-    (0.5, Reason.closed_valve),
-    (10.0, Reason.closed_valve),
-  ] {
-    water_table = F64(settings.pump_metres) - above_pump
-    var plan = SitePlan { ..ample, settings, water_table, half_life: 1m, load, seed }
-    if reason is :closed_valve { plan.faults.push(Fault { kind: :closed_valve, start: 0s }) }
-    expect run_site(plan, 8m, stored).reasons() == [reason]
-  }
-}
-
-test "at every depth and load, a valve that closes at 45 Hz in a survey stops the pump in 5 s" (
-  village: Village,
-  pump_metres: PumpMetres,
-) {
-  var plan = village.plan(pump_metres - each(2, 10))
-  plan.settings = Settings { pump_metres }
-  plan.faults = [Fault { kind: :closed_valve, start: 3m }]
-  expect run_site(plan, 4m).stops() == [(3m + 5s, :closed_valve)]
 }
 
 test "a slow well that's 3 m above the pump doesn't run dry, however high the pump hangs" {
