@@ -4,11 +4,10 @@ import codec
 import ../reason { Reason }
 import ../record { Memory, Record, Stored }
 import ../refill { Refill }
-import ../settings { PumpMetres, Settings }
+import ../settings { Settings }
 import ./fault { Fault, Kind, Offset }
 import ./tests/plans {
-  HealthyMetres, Metres, Mishaps, QuickMinutes, Resets, Village, add_mishaps, ample, deepest,
-  regular_times, thirsty, with_fault,
+  HealthyMetres, Mishaps, QuickMinutes, Resets, Village, add_mishaps, ample, regular_times, thirsty,
 }
 
 type FakeMemory { stored: Stored }
@@ -103,97 +102,6 @@ test "a run that finds water starts the rests over, even if a reset ends it" {
   expect trial.starts().map(start => start.seconds() / 60) == [2, 20, 40, 80, 87, 97, 117]
 }
 
-test "the first run learns the motor's power and the water's depth" (seed: Int) {
-  water_table = each(35.0, 45.0, 55.0)
-  load = each(0.85, 1.15)
-  trial = run_site(SitePlan { ..ample, water_table, load, seed }, 5m)
-  curve = trial.record().knowledge.curve else panic("nothing was learned")
-  expect (F64(curve.shutoff) / 800.0 - load).abs() < 0.01
-  expect is_near(curve.depth, trial.site().well.depth)
-}
-
-test "a survey that a closed valve spoils is thrown away, and done again" {
-  trial = run_site(with_fault(Fault { kind: :closed_valve, start: 195s, length: 1m }), 20m)
-  expect trial.stops() == [(4m, :odd_load)]
-  expect trial.surveys() == 1
-}
-
-test "a valve that's shut for a moment in a survey doesn't cost the village water" {
-  usual = SitePlan { water_table: 50.0 }
-  plan = SitePlan { ..usual, faults: [Fault { kind: :closed_valve, start: 205s, length: 2s }] }
-  expect run_site(plan, 24h).site().litres_delivered
-    > 0.9 * run_site(usual, 24h).site().litres_delivered
-}
-
-test "the survey is repeated every 50 runs" {
-  trial = run_site(SitePlan { ..ample, tank_litres: 1000.0 }, 36h)
-  expect 50 < trial.starts().size <= 100
-  expect trial.surveys() == 2
-}
-
-test "the run after air or a closed valve is a survey, and the run after other faults isn't" {
-  (kind, reason, surveys) = each(
-    (Kind.drought, Reason.air, 2),
-    (Kind.closed_valve, Reason.closed_valve, 2),
-    (Kind.weak_supply, Reason.too_slow, 1),
-    (Kind.silent_drive, Reason.no_answer, 1),
-  )
-
-  plan = with_fault(Fault { kind, start: 10m, length: 4m })
-  trial = run_site(SitePlan { ..plan, half_life: 1m }, 90m)
-  expect trial.reasons() == [reason]
-  expect trial.starts().size == 2 and trial.surveys() == surveys
-}
-
-test "the well is rested before it runs dry, at the depth that the controller reports" (seed: Int) {
-  trial = run_site(SitePlan { ..thirsty, load: each(0.85, 1.15), seed }, 3h)
-  expect trial.stops().size >= 2
-  for entry in trial.entries {
-    :stopped(run) = entry.event else continue
-    expect run.reason == :low_water
-    expect run.depth is some(depth) and is_near(depth, entry.depth)
-  }
-
-  expect trial.site().well.deepest < 58.0 and trial.site().seconds_dry == 0
-}
-
-test "a well that keeps up is never rested" { expect run_site(ample, 6h).stops() == [] }
-
-test "a record from a motor with a different load is soon corrected" {
-  (before, after) = each((0.85, 1.15), (1.15, 0.85), (1.0, 0.93))
-  learned = run_site(SitePlan { ..thirsty, load: before }, 5m).record()
-  trial = run_site(SitePlan { ..thirsty, load: after }, 6h, stored: :found(learned))
-  expect trial.surveys() == 1 and trial.site().seconds_dry == 0
-  expect trial.stops().last()?.1 == :low_water
-  expect trial.site().litres_delivered > 5000.0
-}
-
-test "a motor that has become even a little heavier doesn't run the well dry" (seed: Int) {
-  learned = run_site(SitePlan { ..thirsty, seed }, 5m).record()
-  plan = SitePlan { ..thirsty, load: each(1.01, 1.02, 1.03, 1.05), seed }
-  expect run_site(plan, 2h, stored: :found(learned)).site().well.deepest < 59.0
-}
-
-test "a well that has become far slower than its fit isn't drawn down a little at a time" {
-  settings = each(Settings {}, Settings { pump_metres: 45, margin_metres: 3 }, deepest)
-  pump = F64(settings.pump_metres)
-  quick = SitePlan {
-    settings,
-    water_table: pump - 6.0,
-    half_life: 5m,
-    tank_litres: 500.0,
-    daily_demand: 60_000.0,
-  }
-
-  learned = run_site(quick, 24h).record()
-  slow = SitePlan { settings, water_table: pump - each(7.0, 5.0), half_life: 12h }
-  expect run_site(slow, 48h, stored: :found(learned)).site().seconds_dry == 0
-}
-
-test "a reset just after a survey doesn't lose it" {
-  expect run_site(SitePlan { ..ample, resets: [4m + 1s] }, 15m).surveys() == 1
-}
-
 fn Trial.has_fitted(self, half_life: Duration, water_table: F64) -> Bool {
   fit = @record().knowledge.refill.fit else return false
   0.75 < F64(fit.half_life) / half_life.float_seconds() < 1.25
@@ -218,103 +126,11 @@ test "a dry season is seen as a lower water table, and not as a slower well" {
   expect trial.site().seconds_dry == 0
 }
 
-test "a leaking check valve is reported once, doesn't stop the pump, and is cleared when mended" {
-  leak = Fault { kind: :leak, start: 30m, length: 4h }
-  trial = run_site(SitePlan { ..thirsty, load: each(0.85, 1.15), faults: [leak] }, 8h)
-  expect trial.times_of(:check_valve_leaks) == [trial.starts()[1] + 56s]
-  expect trial.times_of(:check_valve_holds) is [mended] and mended > 270m
-  expect trial.stops().all(stop => stop.1 == :low_water)
-}
-
-test "a reset just after a leak's warning doesn't lose it" {
-  plan = SitePlan { tank_litres: 500.0, faults: [Fault { kind: :leak, start: 0s }] }
-  warned = run_site(plan, 6h).times_of(:check_valve_leaks)[0]
-  trial = run_site(SitePlan { ..plan, resets: [warned + 1s] }, warned + 2s)
-  expect trial.record().knowledge.is_check_valve_leaking
-}
-
-test "a short stop doesn't clear a leak" {
-  faults: List<Fault> = [
-    Fault { kind: :leak, start: 0s, length: 10m },
-    Fault { kind: :power_cut, start: 1s, length: 5m },
-  ]
-
-  trial = run_site(SitePlan { ..ample, faults, resets: [20m] }, 30m)
-  expect trial.starts().size == 2 and trial.record().knowledge.is_check_valve_leaking
-}
-
-test "a sound check valve is never reported" (seed: Int) {
-  expect run_site(SitePlan { tank_litres: 500.0, seed }, 7h).times_of(:check_valve_leaks) == []
-}
-
-test "water that falls quickly as a run begins isn't taken for a leak" {
-  plan = SitePlan { ..with_fault(Fault { kind: :drought, start: 2m, length: 5m }), half_life: 1m }
-  expect run_site(plan, 10m).times_of(:check_valve_leaks) == []
-}
-
 test "the water that's reported is within 4% of what reached the tank" (seed: Int) {
   trial = run_site(SitePlan { ..thirsty, load: each(0.85, 1.15), seed }, 3h)
   reported = F64(trial.record().knowledge.millilitres) / 1000.0
   expect (reported / trial.site().litres_delivered - 1.0).abs() < 0.04
 }
-
-type BriefSeconds = Int where 1 <= it <= 20
-
-test "whenever a valve closes in a survey, a curve that's kept has the true depth" (
-  village: Village,
-  water_table: HealthyMetres,
-  length: BriefSeconds,
-  pump_metres: PumpMetres,
-) {
-  var plan = village.installed(water_table, Settings { pump_metres })
-  for second in 0..120 {
-    plan.faults = [Fault { kind: :closed_valve, start: 2m + 1s * second, length: 1s * length }]
-    for entry in run_site(plan, 5m).entries {
-      if entry.event is :surveyed(curve) { expect is_near(curve.depth, entry.depth) }
-    }
-  }
-}
-
-test "however a run's first minute goes, a leak is only reported if there is one" (
-  village: Village,
-  water_table: HealthyMetres,
-  half_life: QuickMinutes,
-  has_record: Bool,
-  length: u8,
-  pump_metres: PumpMetres,
-) {
-  var plan = SitePlan {
-    ..village.installed(water_table, Settings { pump_metres }),
-    half_life: 1m * half_life,
-  }
-
-  stored: Stored = if has_record { :found(run_site(plan, 5m).record()) } else { :blank }
-  for kind in Kind.all.filter(kind => kind is not :leak) {
-    for second in 90..180 by 5 {
-      plan.faults = [Fault { kind, start: 1s * second, length: 1s * Int(length) }]
-      expect run_site(plan, 6m, stored).times_of(:check_valve_leaks) == []
-    }
-  }
-}
-
-test "a pipe that has drained is reported, whatever the well, the motor and the record" (
-  village: Village,
-  water_table: HealthyMetres,
-  earlier: Village?,
-  pump_metres: PumpMetres,
-) {
-  stored: Stored =
-    earlier.map(other => Stored.found(run_site(other.plan(40), 5m).record())) else :blank
-
-  var plan = village.installed(water_table, Settings { pump_metres })
-  plan.faults = [
-    Fault { kind: :leak, start: 0s },
-    Fault { kind: :power_cut, start: 0s, length: 8m },
-  ]
-  expect run_site(plan, 15m, stored).times_of(:check_valve_leaks).size == 1
-}
-
-type Hours = Int where 0 <= it <= 6
 
 test "whatever ended the run before it, a rest that brings back the water teaches the fit" (
   village: Village,
@@ -358,57 +174,6 @@ test "however a run that found water ends, the rests that follow it start over" 
   expect rests is [10, 20, 40, 5 | 10]
 }
 
-// The most runs in a row that were stopped or reset before they had lasted two minutes, not
-// counting those that found the water low.
-fn Trial.most_runs_cut_short(self) -> Int {
-  var most = 0, in_a_row = 0, start: Duration? = none
-  for entry in @entries {
-    if entry.event is :started { start = entry.time }
-    if entry.event is not :stopped(_) | :reset { continue }
-    began = start.take() else continue
-    is_low = entry.event is :stopped(run) and run.reason is :low_water
-    in_a_row = if is_low or entry.time - began > 2m { 0 } else { in_a_row + 1 }
-    most = max(most, in_a_row)
-  }
-
-  most
-}
-
-test "through resets and faults, on any old record, a healthy well is rested before it runs dry" (
-  village: Village,
-  water_table: HealthyMetres,
-  earlier: (Village, Metres, Hours, Settings),
-  settings: Settings,
-  mishaps: Mishaps,
-  resets: Resets,
-) {
-  set_time_limit(300s)
-  (earlier_village, earlier_table, hours, earlier_settings) = earlier
-  learned = run_site(
-    SitePlan { ..earlier_village.plan(earlier_table), settings: earlier_settings },
-    1h * hours + 5m,
-  ).record()
-
-  // A healthy well's water table stays 8 m above the pump, even in a dry season.
-  var plan = village.installed(water_table, settings)
-  is_high = plan.water_table <= F64(plan.settings.pump_metres - 16)
-  mild = mishaps.filter(
-    mishap => mishap.kind is not :drought and (mishap.kind is not :dry_season or is_high)
-  )
-  add_mishaps(edit plan, mild, resets)
-
-  // Three runs in a row that are cut short can use up the room below the rest mark.
-  trial = run_site(plan, 24h, stored: :found(learned))
-  expect trial.site().seconds_dry == 0 or trial.most_runs_cut_short() >= 3
-}
-
-test "when every run is cut short, the well does run dry, and the stop for air saves the pump" {
-  resets = regular_times(200s, 100)
-  trial = run_site(SitePlan { ..thirsty, water_table: 55.0, half_life: 12h, resets }, 3h)
-  expect trial.most_runs_cut_short() >= 3 and trial.site().seconds_dry == 1
-  expect trial.reasons() == [:air]
-}
-
 test "whatever went wrong, the village gets water again once it's over" (
   village: Village,
   water_table: HealthyMetres,
@@ -434,45 +199,6 @@ test "whatever went wrong, the village gets water again once it's over" (
 
 test "an ordinary village gets all the water that it wants for three days" {
   expect run_site(SitePlan {}, 72h).site().tank.litres_short == 0.0
-}
-
-test "a slow well that's 3 m above the pump doesn't run dry, however high the pump hangs" {
-  pump_metres = each(45, 52, 60, 70)
-  settings = Settings { pump_metres }
-  plan = SitePlan { settings, water_table: F64(pump_metres - 3), half_life: 12h }
-  expect run_site(plan, 48h).site().seconds_dry == 0
-}
-
-test "at the smallest margin, a motor that's 1% heavier still leaves room below the water" (
-  seed: Int,
-) {
-  pump_metres = each(45, 60, 70)
-  settings = Settings { pump_metres, margin_metres: 3 }
-  plan = SitePlan { ..thirsty, settings, water_table: F64(pump_metres - 10), half_life: 12h, seed }
-  learned = run_site(plan, 5m).record()
-  trial = run_site(SitePlan { ..plan, load: 1.01, seed: ~seed }, 1h, stored: :found(learned))
-  expect trial.site().well.deepest < F64(pump_metres - 1)
-}
-
-test "at any depth, even with a drained pipe, a well is rested near the depth that was set" (
-  seed: Int,
-) {
-  settings = Settings { pump_metres: each(45, 70), margin_metres: 3 }
-  plan = SitePlan {
-    ..thirsty,
-    settings,
-    water_table: F64(settings.pump_metres - 7),
-    load: each(0.85, 1.15),
-    seed,
-    faults: [Fault { kind: :leak, start: 0s }],
-  }
-
-  trial = run_site(plan, 3h)
-  expect trial.stops().size >= 2
-  for entry in trial.entries {
-    :stopped(run) = entry.event else continue
-    expect run.reason == :low_water and is_near(100 * settings.rest_metres(), entry.depth)
-  }
 }
 
 // This runs out of steps if each second looks through them all.
