@@ -190,23 +190,43 @@ test "a quiet run still says that the record was damaged" with scenarios {
   })
 }
 
+fn settings_block(
+  pump_at: Int = 60,
+  rests_at: Int = 56,
+  starts: Int = 6,
+  backspin: Str = "2 min",
+) -> Text {
+  """
+    The controller's settings
+      pump at       {pump_at} m
+      rests at      {rests_at} m
+      starts        at most {starts} an hour
+      backspin      {backspin}
+    """
+}
+
+// A record that has pumped and learned nothing. Any rest or stops are printed after this.
+const blank_record = """
+  The controller's record, from all runs
+    pumped        about 0 L
+    normal power  not learned yet
+    refills       not learned yet
+    check valve   no leak seen
+  """
+
 fn expect_output(arguments: Str, lines: Str) {
   expect run_command(arguments) == CommandResult { stdout: "{lines}\n" }
 }
 
+fn expect_output_begins(arguments: Str, lines: Str) {
+  finished = run_command(arguments)
+  expect finished.exit_code == 0 and finished.stdout.starts_with("{lines}\n")
+}
+
 test "the settings hold from one command to the next, and outlast a damaged record" with scenarios {
   with_tool(() => {
-    expect_output(
-      "setup v --pump-depth 45 --backspin 5m",
-      """
-        The controller's settings
-          pump at       45 m
-          rests at      41 m
-          starts        at most 6 an hour
-          backspin      5 min
-        """,
-    )
-
+    raised = settings_block(pump_at: 45, rests_at: 41, backspin: "5 min")
+    expect_output("setup v --pump-depth 45 --backspin 5m", raised)
     expect_output(
       "run v --for 10m --water-table 50",
       """
@@ -214,17 +234,9 @@ test "the settings hold from one command to the next, and outlast a damaged reco
         day 1 00:05:02  stopped: the pump is drawing air (0 L in 2 s)
         day 1 00:05:02  resting for 1 h
 
-        The controller's settings
-          pump at       45 m
-          rests at      41 m
-          starts        at most 6 an hour
-          backspin      5 min
+        {raised}
 
-        The controller's record, from all runs
-          pumped        about 0 L
-          normal power  not learned yet
-          refills       not learned yet
-          check valve   no leak seen
+        {blank_record}
           resting       55 min 3 s more: the pump is drawing air
           stopped       1 time: the pump is drawing air
 
@@ -236,17 +248,8 @@ test "the settings hold from one command to the next, and outlast a damaged reco
         """,
     )
 
-    expect_output(
-      "setup v --starts 12 --margin 3",
-      """
-        The controller's settings
-          pump at       45 m
-          rests at      42 m
-          starts        at most 12 an hour
-          backspin      5 min
-        """,
-    )
-
+    changed = settings_block(pump_at: 45, rests_at: 42, starts: 12, backspin: "5 min")
+    expect_output("setup v --starts 12 --margin 3", changed)
     refused = run_command("setup v --starts 3 --pump-depth 71")
     expect refused.exit_code == 2
       and refused.stdout == ""
@@ -254,17 +257,9 @@ test "the settings hold from one command to the next, and outlast a damaged reco
     expect_output(
       "show v",
       """
-        The controller's settings
-          pump at       45 m
-          rests at      42 m
-          starts        at most 12 an hour
-          backspin      5 min
+        {changed}
 
-        The controller's record, from all runs
-          pumped        about 0 L
-          normal power  not learned yet
-          refills       not learned yet
-          check valve   no leak seen
+        {blank_record}
           resting       55 min 3 s more: the pump is drawing air
           stopped       1 time: the pump is drawing air
         """,
@@ -277,17 +272,9 @@ test "the settings hold from one command to the next, and outlast a damaged reco
         day 1 00:00:00  the saved record is damaged, so a new one begins
         day 1 00:05:00  waiting 55 min: 12 starts in the last hour
 
-        The controller's settings
-          pump at       45 m
-          rests at      42 m
-          starts        at most 12 an hour
-          backspin      5 min
+        {changed}
 
-        The controller's record, from all runs
-          pumped        about 0 L
-          normal power  not learned yet
-          refills       not learned yet
-          check valve   no leak seen
+        {blank_record}
 
         The simulated site, after 59 min
           delivered     0 L
@@ -301,17 +288,8 @@ test "the settings hold from one command to the next, and outlast a damaged reco
 
 test "a run keeps to the start limit that was set" with scenarios {
   with_tool(() => {
-    expect_output(
-      "setup w --starts 2",
-      """
-        The controller's settings
-          pump at       60 m
-          rests at      56 m
-          starts        at most 2 an hour
-          backspin      2 min
-        """,
-    )
-
+    two_starts = settings_block(starts: 2)
+    expect_output("setup w --starts 2", two_starts)
     expect_output(
       "run w --for 10m --fault silent-drive@125s+1s --fault silent-drive@255s+1s",
       """
@@ -321,11 +299,7 @@ test "a run keeps to the start limit that was set" with scenarios {
         day 1 00:04:15  stopped: the drive doesn't answer (5 L in 6 s)
         day 1 00:06:18  waiting 55 min 43 s: 2 starts in the last hour
 
-        The controller's settings
-          pump at       60 m
-          rests at      56 m
-          starts        at most 2 an hour
-          backspin      2 min
+        {two_starts}
 
         The controller's record, from all runs
           pumped        about 7 L
@@ -346,28 +320,19 @@ test "a run keeps to the start limit that was set" with scenarios {
 
 const all_four = "--pump-depth 70 --margin 5 --starts 4 --backspin 90s"
 
-const all_four_lines: List<Text> = [
-  "The controller's settings",
-  "  pump at       70 m",
-  "  rests at      65 m",
-  "  starts        at most 4 an hour",
-  "  backspin      1 min 30 s",
-]
+const all_four_block = settings_block(pump_at: 70, rests_at: 65, starts: 4, backspin: "1 min 30 s")
 
 test "a setup takes each option up to the ends of its range" with scenarios {
   with_tool(() => {
-    expect printed_by("setup well --pump-depth 45 --margin 10 --starts 2 --backspin 1m")[1..] == [
-      "  pump at       45 m",
-      "  rests at      35 m",
-      "  starts        at most 2 an hour",
-      "  backspin      1 min",
-    ]
-    expect printed_by("setup well --pump-depth 70 --margin 3 --starts 20 --backspin 30m")[1..] == [
-      "  pump at       70 m",
-      "  rests at      67 m",
-      "  starts        at most 20 an hour",
-      "  backspin      30 min",
-    ]
+    expect_output(
+      "setup well --pump-depth 45 --margin 10 --starts 2 --backspin 1m",
+      settings_block(pump_at: 45, rests_at: 35, starts: 2, backspin: "1 min"),
+    )
+
+    expect_output(
+      "setup well --pump-depth 70 --margin 3 --starts 20 --backspin 30m",
+      settings_block(pump_at: 70, rests_at: 67, starts: 20, backspin: "30 min"),
+    )
   })
 }
 
@@ -386,7 +351,7 @@ test "a wrong option is named, and changes nothing" with scenarios {
       }
     }
 
-    expect printed_by("show well") == all_four_lines
+    expect_output("show well", all_four_block)
   })
 }
 
@@ -396,17 +361,19 @@ test "an option that's left out keeps its value" with scenarios {
       _ = printed_by("setup well {option}")
     }
 
-    expect printed_by("setup well") == all_four_lines
+    expect_output("setup well", all_four_block)
   })
 }
 
 test "a quiet run prints the settings too, even if it saved no record" with scenarios {
   with_tool(() => {
     _ = printed_by("setup well {all_four}")
-    expect printed_by("run well --for 1m -q --fault power-cut@0s")[..7]
-      == all_four_lines + ["", "The controller saved no record"]
-    expect printed_by("run well --for 1m -q")[..7]
-      == all_four_lines + ["", "The controller's record, from all runs"]
+    expect_output_begins(
+      "run well --for 1m -q --fault power-cut@0s",
+      "{all_four_block}\n\nThe controller saved no record",
+    )
+
+    expect_output_begins("run well --for 1m -q", "{all_four_block}\n\n{blank_record}")
   })
 }
 
@@ -418,9 +385,9 @@ test "a setup leaves the record alone, and a run leaves the settings alone" with
     expect record is not none and read_file_bytes("well/record") == record
 
     remove_file("well/record")
-    expect printed_by("show well") == all_four_lines
+    expect_output("show well", all_four_block)
     _ = simulate(() => run_command("run well --for 3m"))
-    expect printed_by("show well")[..5] == all_four_lines
+    expect_output_begins("show well", all_four_block)
   })
 }
 
@@ -453,7 +420,7 @@ test "damaged settings stop everything, until a setup gives all four" with scena
       expect refused.stderr.contains("the settings are damaged")
     }
 
-    expect printed_by("setup well {all_four}") == all_four_lines
+    expect_output("setup well {all_four}", all_four_block)
     expect read_file_bytes("well/record") == record
     expect printed_by("run well --for 5m")[0] == "day 1 00:01:30  started"
   })
@@ -467,7 +434,7 @@ test "a setup that can't be saved says so, and prints no settings" with scenario
     expect refused.exit_code == 1
       and refused.stdout == ""
       and refused.stderr.contains("well/settings")
-    expect printed_by("show well") == all_four_lines
+    expect_output("show well", all_four_block)
   })
 }
 
@@ -495,25 +462,12 @@ fn expect_cleared(folder: Str) { expect_output("clear {folder}", "The record was
 
 test "a clear forgets the old pump, and keeps the settings and the well's rest" with scenarios {
   with_tool(() => {
-    expect_output(
-      "setup v --starts 8",
-      """
-        The controller's settings
-          pump at       60 m
-          rests at      56 m
-          starts        at most 8 an hour
-          backspin      2 min
-        """,
-    )
-
+    eight_starts = settings_block(starts: 8)
+    expect_output("setup v --starts 8", eight_starts)
     expect_output(
       "run v --for 130m --tank 50000 --fault leak@30m -q",
       """
-        The controller's settings
-          pump at       60 m
-          rests at      56 m
-          starts        at most 8 an hour
-          backspin      2 min
+        {eight_starts}
 
         The controller's record, from all runs
           pumped        about 3,689 L
@@ -535,17 +489,9 @@ test "a clear forgets the old pump, and keeps the settings and the well's rest" 
     expect_output(
       "show v",
       """
-        The controller's settings
-          pump at       60 m
-          rests at      56 m
-          starts        at most 8 an hour
-          backspin      2 min
+        {eight_starts}
 
-        The controller's record, from all runs
-          pumped        about 0 L
-          normal power  not learned yet
-          refills       not learned yet
-          check valve   no leak seen
+        {blank_record}
           resting       28 min 4 s more: the water is low
         """,
     )
@@ -557,11 +503,7 @@ test "a clear ends the rest for a closed valve, and the next run is a survey" wi
     expect_output(
       "run w --for 4h --fault closed-valve@0s -q",
       """
-        The controller's record, from all runs
-          pumped        about 0 L
-          normal power  not learned yet
-          refills       not learned yet
-          check valve   no leak seen
+        {blank_record}
           resting       1 h 12 min more: no water is moving, so a valve is closed
           stopped       6 times: no water is moving, so a valve is closed
 
@@ -637,19 +579,11 @@ test "starts before a clear still count toward the limit" with scenarios {
   })
 }
 
-const cleared_lines: List<Text> = [
-  "The controller's record, from all runs",
-  "  pumped        about 0 L",
-  "  normal power  not learned yet",
-  "  refills       not learned yet",
-  "  check valve   no leak seen",
-]
-
 test "a clear mends a damaged record, and the pump still stays off for an hour" with scenarios {
   with_tool(() => {
     write_file("well/record", each("", "not a record"))
     for _ in 0..each(1, 2) { expect_cleared("well") }
-    expect printed_by("show well") == cleared_lines
+    expect_output("show well", blank_record)
 
     _ = printed_by("setup well --starts 20")
     expect printed_by("run well --for 2h")[..2]
@@ -666,7 +600,7 @@ test "a clear ends the rest after a senseless survey or a weak supply" with scen
 
     expect printed_by("run well --for 5m --fault {fault}").has("  resting       {resting}")
     expect_cleared("well")
-    expect printed_by("show well") == cleared_lines
+    expect_output("show well", blank_record)
     expect printed_by("run well --for 3m")[0] == "day 1 00:02:00  started"
   })
 }
@@ -706,7 +640,7 @@ test "a clear works on sound, damaged or missing settings, and leaves them so" w
     expect_cleared("well")
     expect read_file_bytes("well/settings") == settings
     _ = printed_by("setup well {all_four}")
-    expect printed_by("show well") == all_four_lines + [""] + cleared_lines
+    expect_output("show well", "{all_four_block}\n\n{blank_record}")
   })
 }
 
@@ -752,149 +686,99 @@ test "a clear can't share a folder with a run, a setup or another clear" with sc
   })
 }
 
-test "air under the highest pump earns twice the lengthened rest" with scenarios {
-  with_tool(() => {
-    expect_output(
-      "setup v --pump-depth 45",
-      """
-        The controller's settings
-          pump at       45 m
-          rests at      41 m
-          starts        at most 6 an hour
-          backspin      2 min
-        """,
-    )
-
-    expect_output(
-      "run v --for 12h --water-table 50",
-      """
-        day 1 00:02:00  started
-        day 1 00:02:02  stopped: the pump is drawing air (0 L in 2 s)
-        day 1 00:02:02  resting for 1 h
-        day 1 01:02:02  started
-        day 1 01:02:04  stopped: the pump is drawing air (0 L in 2 s)
-        day 1 01:02:04  resting for 4 h
-        day 1 05:02:04  started
-        day 1 05:02:06  stopped: the pump is drawing air (0 L in 2 s)
-        day 1 05:02:06  resting for 6 h
-        day 1 11:02:06  started
-        day 1 11:02:08  stopped: the pump is drawing air (0 L in 2 s)
-        day 1 11:02:08  resting for 6 h
-
-        The controller's settings
-          pump at       45 m
-          rests at      41 m
-          starts        at most 6 an hour
-          backspin      2 min
-
-        The controller's record, from all runs
-          pumped        about 0 L
-          normal power  not learned yet
-          refills       not learned yet
-          check valve   no leak seen
-          resting       5 h 2 min more: the pump is drawing air
-          stopped       4 times: the pump is drawing air
-
-        The simulated site, after 12 h
-          delivered     0 L
-          demand unmet  7,100 L
-          lowest water  50.0 m
-          ran dry for   8 s
-        """,
-    )
-  })
+// A run that draws air at once: when it starts, when it stops, and the rest that it earns.
+fn dry_try(started: Str, stopped: Str, rest: Str) -> Text {
+  """
+    day 1 {started}  started
+    day 1 {stopped}  stopped: the pump is drawing air (0 L in 2 s)
+    day 1 {stopped}  resting for {rest}
+    """
 }
 
-test "air under a pump that's raised a little earns twice the lengthened rest" with scenarios {
-  with_tool(() => {
-    expect_output(
-      "setup v --pump-depth 54",
-      """
-        The controller's settings
-          pump at       54 m
-          rests at      50 m
-          starts        at most 6 an hour
-          backspin      2 min
-        """,
-    )
+// A well whose water is below the pump, and what a run there should print. With no depth for the
+// pump, the folder isn't set up.
+data DryWell {
+  pump_metres: Int?,
+  water_table: Int,
+  hours: Int,
+  tries: List<Text>,
+  rest_left: Text,
+  unmet: Text,
+}
 
-    expect_output(
-      "run v --for 12h --water-table 60",
-      """
-        day 1 00:02:00  started
-        day 1 00:02:02  stopped: the pump is drawing air (0 L in 2 s)
-        day 1 00:02:02  resting for 1 h
-        day 1 01:02:02  started
-        day 1 01:02:04  stopped: the pump is drawing air (0 L in 2 s)
-        day 1 01:02:04  resting for 2 h 48 min
-        day 1 03:50:04  started
-        day 1 03:50:06  stopped: the pump is drawing air (0 L in 2 s)
-        day 1 03:50:06  resting for 5 h 36 min
-        day 1 09:26:06  started
-        day 1 09:26:08  stopped: the pump is drawing air (0 L in 2 s)
-        day 1 09:26:08  resting for 6 h
+fn expect_only_air(well: DryWell) {
+  var heading = well.tries.join("\n")
+  if well.pump_metres is some(pump_at) {
+    settings = settings_block(pump_at: pump_at, rests_at: pump_at - 4)
+    expect_output("setup v --pump-depth {pump_at}", settings)
+    heading.add("\n\n{settings}")
+  }
 
-        The controller's settings
-          pump at       54 m
-          rests at      50 m
-          starts        at most 6 an hour
-          backspin      2 min
+  expect_output(
+    "run v --for {well.hours}h --water-table {well.water_table}",
+    """
+      {heading}
 
-        The controller's record, from all runs
-          pumped        about 0 L
-          normal power  not learned yet
-          refills       not learned yet
-          check valve   no leak seen
-          resting       3 h 26 min more: the pump is drawing air
-          stopped       4 times: the pump is drawing air
+      {blank_record}
+        resting       {well.rest_left} more: the pump is drawing air
+        stopped       {well.tries.size} times: the pump is drawing air
 
-        The simulated site, after 12 h
-          delivered     0 L
-          demand unmet  7,100 L
-          lowest water  60.0 m
-          ran dry for   8 s
-        """,
-    )
-  })
+      The simulated site, after {well.hours} h
+        delivered     0 L
+        demand unmet  {well.unmet} L
+        lowest water  {well.water_table}.0 m
+        ran dry for   {2 * well.tries.size} s
+      """,
+  )
 }
 
 test "a dry well's rests double up to six hours" with scenarios {
-  with_tool(() => {
-    expect_output(
-      "run v --for 14h --water-table 65",
-      """
-        day 1 00:02:00  started
-        day 1 00:02:02  stopped: the pump is drawing air (0 L in 2 s)
-        day 1 00:02:02  resting for 1 h
-        day 1 01:02:02  started
-        day 1 01:02:04  stopped: the pump is drawing air (0 L in 2 s)
-        day 1 01:02:04  resting for 2 h
-        day 1 03:02:04  started
-        day 1 03:02:06  stopped: the pump is drawing air (0 L in 2 s)
-        day 1 03:02:06  resting for 4 h
-        day 1 07:02:06  started
-        day 1 07:02:08  stopped: the pump is drawing air (0 L in 2 s)
-        day 1 07:02:08  resting for 6 h
-        day 1 13:02:08  started
-        day 1 13:02:10  stopped: the pump is drawing air (0 L in 2 s)
-        day 1 13:02:10  resting for 6 h
+  with_tool(() => expect_only_air(DryWell {
+    pump_metres: none,
+    water_table: 65,
+    hours: 14,
+    tries: [
+      dry_try("00:02:00", "00:02:02", "1 h"),
+      dry_try("01:02:02", "01:02:04", "2 h"),
+      dry_try("03:02:04", "03:02:06", "4 h"),
+      dry_try("07:02:06", "07:02:08", "6 h"),
+      dry_try("13:02:08", "13:02:10", "6 h"),
+    ],
+    rest_left: "5 h 2 min",
+    unmet: "8,900",
+  }))
+}
 
-        The controller's record, from all runs
-          pumped        about 0 L
-          normal power  not learned yet
-          refills       not learned yet
-          check valve   no leak seen
-          resting       5 h 2 min more: the pump is drawing air
-          stopped       5 times: the pump is drawing air
+test "air under a pump that's raised a little earns twice the lengthened rest" with scenarios {
+  with_tool(() => expect_only_air(DryWell {
+    pump_metres: 54,
+    water_table: 60,
+    hours: 12,
+    tries: [
+      dry_try("00:02:00", "00:02:02", "1 h"),
+      dry_try("01:02:02", "01:02:04", "2 h 48 min"),
+      dry_try("03:50:04", "03:50:06", "5 h 36 min"),
+      dry_try("09:26:06", "09:26:08", "6 h"),
+    ],
+    rest_left: "3 h 26 min",
+    unmet: "7,100",
+  }))
+}
 
-        The simulated site, after 14 h
-          delivered     0 L
-          demand unmet  8,900 L
-          lowest water  65.0 m
-          ran dry for   10 s
-        """,
-    )
-  })
+test "air under the highest pump earns twice the lengthened rest" with scenarios {
+  with_tool(() => expect_only_air(DryWell {
+    pump_metres: 45,
+    water_table: 50,
+    hours: 12,
+    tries: [
+      dry_try("00:02:00", "00:02:02", "1 h"),
+      dry_try("01:02:02", "01:02:04", "4 h"),
+      dry_try("05:02:04", "05:02:06", "6 h"),
+      dry_try("11:02:06", "11:02:08", "6 h"),
+    ],
+    rest_left: "5 h 2 min",
+    unmet: "7,100",
+  }))
 }
 
 test "air in a quick well earns twice the four-hour least, up to six hours" with scenarios {
@@ -959,11 +843,7 @@ test "power cuts may overlap, and come in any order" with scenarios {
         day 1 04:30:01  stopped: the pump is drawing air (0 L in 2 s)
         day 1 04:30:01  resting for 4 h
 
-        The controller's record, from all runs
-          pumped        about 0 L
-          normal power  not learned yet
-          refills       not learned yet
-          check valve   no leak seen
+        {blank_record}
           resting       3 h 30 min more: the pump is drawing air
           stopped       3 times: the pump is drawing air
 
