@@ -1,6 +1,6 @@
 // The `run` command: what it keeps in the record, and what it does if it can't.
 import server/scenarios { check_concurrent, run_command, set_disk_fault, write_file }
-import ../main { printed_by, with_tool }
+import ../main { expect_output, printed_by, with_tool }
 import ../sim/fault { Kind }
 
 type Minute = Int where 0 <= it <= 30
@@ -80,8 +80,18 @@ test "a run that ends in a power cut prints the record that was kept" with scena
 
 test "a run that never had power says that it saved no record" with scenarios {
   with_tool(() => {
-    expect printed_by("run well --for 1h -q --fault power-cut@0s")[0]
-      == "The controller saved no record"
+    expect_output(
+      "run v --for 1h -q --fault power-cut@0s",
+      """
+        The controller saved no record
+
+        The simulated site, after 1 h
+          delivered     0 L
+          demand unmet  0 L
+          lowest water  40.0 m
+          ran dry for   0 s
+        """,
+    )
   })
 }
 
