@@ -6,6 +6,16 @@ expect_text() {
   grep -qF -- "$2" "$1" || { echo "expected '$2' in $1, but got: $(tail -n 20 "$1")"; exit 1; }
 }
 
+# Takes the words that the refusal should have, and then the program's arguments.
+expect_refusal() {
+  words=$1
+  shift
+  status=0
+  "$PROGRAM" "$@" 2> refusal || status=$?
+  test "$status" -eq 1 || { echo "expected '$*' to exit with 1, but got $status"; exit 1; }
+  expect_text refusal "$words"
+}
+
 # A month with a dry season, a leak and a closed valve never runs the pump dry.
 "$PROGRAM" run month --for 30d --fault dry-season@10d+10d --fault leak@25d \
   --fault closed-valve@5d+12h --fault power-cut@7d+3h > out
@@ -24,10 +34,7 @@ expect_text out 'a valve is closed'
 expect_text out 'about 0 L'
 expect_text out 'no leak seen'
 test "$(grep -c stopped out)" -eq 0
-status=0
-"$PROGRAM" clear nowhere 2> refusal || status=$?
-test "$status" -eq 1
-expect_text refusal 'no record'
+expect_refusal 'no record' clear nowhere
 test ! -e nowhere
 
 # Seven runs of three minutes get only six starts between them.
@@ -51,12 +58,6 @@ test "$(grep -c 'a valve is closed' out)" -eq 0
 running=$!
 trap 'kill "$running"' EXIT
 while [ ! -e used/record ]; do sleep 0.1; done
-status=0
-"$PROGRAM" setup used --starts 3 2> refusal || status=$?
-test "$status" -eq 1
-expect_text refusal busy
+expect_refusal busy setup used --starts 3
 test ! -e used/settings
-status=0
-"$PROGRAM" clear used 2> refusal || status=$?
-test "$status" -eq 1
-expect_text refusal busy
+expect_refusal busy clear used
